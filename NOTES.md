@@ -1,0 +1,17 @@
+# Notes
+
+## Open questions
+SPEC.md leaves these open. Each has the answer that the program gives today.
+
+- **Does a document undo its definitions and settings when it ends?** No. Pages inherit "from earlier pages", so a change lasts until it's replaced, whichever document it was made in.
+- **Can two documents share a sheet?** No. Every document, at any depth, starts on a new sheet, and so does whatever follows it.
+- **Which version of a font does a form use?** The one that's current when the page begins, and not the one from when the form was defined.
+- **Does a blank back get the background form for backs?** No. Nothing is printed on it.
+
+## Rules that must always hold
+1. Every spoiled sheet is reprinted, once and in its original order, and no good sheet is reprinted unless rule 4 calls for it.
+2. Every reprinted page has exactly the fonts, background form, tray, paper and sides that it had in the original, and the reprint needs nothing from the original job.
+3. Fronts and backs stay paired, and a blank back stays blank.
+4. An indivisible document is reprinted whole if any of its sheets was spoiled.
+5. The paper count for each tray is what the reprint will really take from it.
+6. The original job is never overwritten, and a damaged job is refused rather than reprinted wrongly.
