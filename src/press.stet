@@ -1,0 +1,172 @@
+// A simulated press, which gives a job its meaning. It obeys records one at a time, and puts out
+// sheets that carry everything they were printed with, so that they no longer depend on the job.
+must only panic explicitly
+
+import ./job { Document, Face, Font, Form, Record, Sides, Tray }
+
+pub data Paper { tray: Tray, stock: Text, sides: Sides }
+
+pub data Line { font: Frozen<Font>, text: Text }
+
+// A form, with the versions of its fonts that it was printed with.
+pub type Background { pub readonly form: Frozen<Form>, pub readonly fonts: List<Frozen<Font>> }
+
+pub data Page { label: Text, background: Background?, lines: List<Line> }
+
+// If `back` is none, the back is blank.
+pub data Sheet { paper: Paper, front: Page, back: Page? }
+  where back is none or paper.sides != :one_sided
+
+// No sheet belongs to two documents side by side, so their bounds fall between sheets.
+pub type Output = begin_document(Document) | end_document | sheet(Sheet)
+
+pub type JobError =
+  | undefined_font(Text)
+  | undefined_form(Text)
+  | empty_tray(Tray)
+  | no_font
+  | outside_page
+  | outside_document
+  | unfinished_page
+  | unfinished_document
+
+pub fn JobError.message(self) -> Text {
+  match self {
+    :undefined_font(name) => "the font {name} is used before it's defined"
+    :undefined_form(name) => "the form {name} is used before it's defined"
+    :empty_tray(tray) => "tray {tray} is used before it's loaded"
+    :no_font => "there's text before any font is chosen"
+    :outside_page => "no page has begun"
+    :outside_document => "no document has begun"
+    :unfinished_page => "a page hasn't ended"
+    :unfinished_document => "a document hasn't ended"
+  }
+}
+
+// All that a page inherits from the records before it.
+pub data Settings {
+  fonts: Map<Text, Frozen<Font>> = Map(),
+  forms: Map<Text, Frozen<Form>> = Map(),
+  stocks: Map<Tray, Text> = Map(),
+  tray: Tray = 1,
+  sides: Sides = :one_sided,
+  front_form: Text? = none,
+  back_form: Text? = none,
+  font: Text? = none,
+}
+
+pub fn Settings.form_name(self, face: Face) -> Text? {
+  match face {
+    :front => @front_form
+    :back => @back_form
+  }
+}
+
+fn Settings.paper(self) -> Paper {
+  stock = @stocks.get(@tray) else fail JobError.empty_tray(@tray)
+  Paper { tray: @tray, stock, sides: @sides }
+}
+
+fn Settings.font_named(self, name: Str) -> Frozen<Font> {
+  @fonts.get(name) else fail JobError.undefined_font(name)
+}
+
+fn Settings.background(self, face: Face) -> Background? {
+  name = try @form_name(face)
+  form = @forms.get(name) else fail JobError.undefined_form(name)
+  var fonts = List<Frozen<Font>>()
+  for font_name in form.fonts { fonts.push(@font_named(font_name)) }
+  Background { form, fonts }
+}
+
+// A page's paper is fixed when it begins, though the settings may change before it ends.
+pub data OpenPage { paper: Paper, page: Page }
+
+pub type Press {
+  pub readonly settings: Settings = Settings {},
+  pub readonly open_documents: Size = 0,
+  pub readonly open_page: OpenPage? = none,
+
+  // A two-sided sheet whose back may still get a page.
+  pub readonly waiting: Sheet? = none,
+  pub readonly outputs: List<Output> = [],
+}
+
+pub fn Press.new() -> Press { Press {} }
+
+pub fn Press.obey(edit self, record: Record) {
+  match record {
+    :define_font(font) => @settings.fonts[font.name] = font
+    :define_form(form) => @settings.forms[form.name] = form
+    :load_tray(tray, stock) => @settings.stocks[tray] = stock
+    :use_tray(tray) => @settings.tray = tray
+    :use_sides(sides) => @settings.sides = sides
+    :use_background(:front, form) => @settings.front_form = form
+    :use_background(:back, form) => @settings.back_form = form
+    :use_font(name) => @settings.font = name
+    :begin_document(document) => @begin_document(document)
+    :end_document => @end_document()
+    :begin_page(label) => @begin_page(label)
+    :text(text) => @print_text(text)
+    :end_page => @end_page()
+    :new_sheet => @new_sheet()
+  }
+}
+
+// Ends the job, and puts out its last sheet.
+pub fn Press.finish(edit self) {
+  @new_sheet()
+  if @open_documents > 0 { fail JobError.unfinished_document }
+}
+
+// Passes on what has come out so far and forgets it, so that a long job needn't fit in memory.
+pub fn Press.unload<E>(edit self, handle: fn(Output) fails E) {
+  for output in @outputs { handle(output) }
+  @outputs.clear()
+}
+
+fn Press.begin_document(edit self, document: Document) {
+  @new_sheet()
+  @open_documents += 1
+  @outputs.push(:begin_document(document))
+}
+
+fn Press.end_document(edit self) {
+  @new_sheet()
+  if @open_documents == 0 { fail JobError.outside_document }
+  @open_documents -= 1
+  @outputs.push(:end_document)
+}
+
+fn Press.begin_page(edit self, label: Str) {
+  if @open_page is not none { fail JobError.unfinished_page }
+
+  paper = @settings.paper()
+  is_back = @waiting is some(sheet) and sheet.paper == paper
+  if not is_back { @new_sheet() }
+
+  background = @settings.background(if is_back { :back } else { :front })
+  @open_page = OpenPage { paper, page: Page { label, background, lines: [] } }
+}
+
+fn Press.print_text(edit self, text: Str) {
+  edit open = @open_page else fail JobError.outside_page
+  name = @settings.font else fail JobError.no_font
+  open.page.lines.push(Line { font: @settings.font_named(name), text })
+}
+
+fn Press.end_page(edit self) {
+  OpenPage { paper, page } = @open_page.take() else fail JobError.outside_page
+  if @waiting.take() is some(sheet) {
+    @outputs.push(:sheet(Sheet { ..sheet, back: page }))
+  } else if paper.sides == :one_sided {
+    @outputs.push(:sheet(Sheet { paper, front: page, back: none }))
+  } else {
+    @waiting = Sheet { paper, front: page, back: none }
+  }
+}
+
+fn Press.new_sheet(edit self) {
+  if @open_page is not none { fail JobError.unfinished_page }
+  if @waiting.take() is some(sheet) { @outputs.push(:sheet(sheet)) }
+}
