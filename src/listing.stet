@@ -2,11 +2,37 @@
 must only panic explicitly
 
 import ./job { Document, Face, Font, Form, Record, Sides, Tray }
+import ./job_file { Encoder }
+import ./press { JobError, Press }
 
 // Stands for "no form" or "no fonts".
 const nothing = "-"
 
-pub data BadLine { number: Int }
+pub type ListingError =
+  | bad_line(number: Int)
+  | refused(number: Int, JobError)
+  | unfinished(JobError)
+
+pub fn ListingError.message(self) -> Text {
+  match self {
+    :bad_line(number) => "line {number} isn't a record"
+    :refused(number, error) => "at line {number}, {error.message()}"
+    :unfinished(error) => "at its end, {error.message()}"
+  }
+}
+
+// Returns the job's file, if a press would accept it.
+pub fn build(listing: Str) -> List<u8> {
+  var press = Press(), encoder = Encoder()
+  each_record(listing, (number, record) => {
+    press.obey(record) catch error { fail ListingError.refused(number, error) }
+    press.unload(_ => {})
+    encoder.add(record)
+  })
+
+  press.finish() catch error { fail ListingError.unfinished(error) }
+  encoder.finish()
+}
 
 // Passes on each record, with its line number.
 pub fn each_record<E>(listing: Str, handle: fn(Int, Record) fails E) {
@@ -15,7 +41,7 @@ pub fn each_record<E>(listing: Str, handle: fn(Int, Record) fails E) {
     if trimmed.is_empty() or trimmed.starts_with("#") { continue }
 
     number = index + 1
-    handle(number, parse_record(trimmed) else fail BadLine { number })
+    handle(number, parse_record(trimmed) else fail ListingError.bad_line(number))
   }
 }
 

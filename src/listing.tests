@@ -46,6 +46,11 @@ test "a line that's incomplete or has too much is refused" {
 test "blank lines and comments are skipped, but counted" {
   var numbers = List<Int>()
   listing = "# A job\n\n  page 1\r\nend page\nfold\n"
-  expect each_record(listing, (number, _) => numbers.push(number)) fails BadLine { number: 5 }
+  expect each_record(listing, (number, _) => numbers.push(number)) fails :bad_line(5)
   expect numbers == [3, 4]
+}
+
+test "a listing that a press would refuse isn't built" {
+  expect build("load 1 A4\ntray 2\npage 1") fails :refused(3, :empty_tray(2))
+  expect build("document d") fails :unfinished(:unfinished_document)
 }
