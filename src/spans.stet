@@ -1,0 +1,47 @@
+// Runs of sheets, as an operator writes them: 120-380,402. Sheets are numbered from 1.
+must only panic explicitly
+
+pub data Span { first: Int, last: Int } where 1 <= first <= last
+
+pub fn Span.has(self, sheet: Int) -> Bool { @first <= sheet <= @last }
+
+pub fn Span.text(self) -> Text {
+  if @first == @last { "{@first}" } else { "{@first}-{@last}" }
+}
+
+// The spans may overlap, and come in any order.
+pub data Spans { list: List<Span> }
+
+pub Spans is Shown, FromText {
+  misfit = "has to be sheet numbers from 1, such as 120-380,402"
+
+  fn text(self) -> Text { @list.map(span => span.text()).join(",") }
+
+  fn read(text: Str) -> Spans? {
+    var list = List<Span>()
+    for part in text.split(',') { list.push(try parse_span(part)) }
+    Spans { list }
+  }
+}
+
+fn parse_span(text: Str) -> Span? {
+  (before, after) = text.cut('-')
+  first = try before.trim().parse_digits(10)
+  last = try (after else before).trim().parse_digits(10)
+  if 1 <= first <= last { Span { first, last } } else { none }
+}
+
+// Returns the fewest spans that cover the marked sheets, where `marks[0]` is for sheet 1.
+pub fn Spans.of_marked(marks: [Bool]) -> Spans {
+  var list = List<Span>(), first = 1
+  for index, is_marked in marks {
+    sheet = index + 1
+    if not is_marked {
+      first = sheet + 1
+    } else if marks.get(index + 1) != true {
+      list.push(Span { first, last: sheet })
+    }
+  }
+
+  Spans { list }
+}
