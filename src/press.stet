@@ -91,6 +91,7 @@ pub type Press {
   pub readonly waiting: Sheet? = none,
   pub readonly outputs: List<Output> = [],
 }
+  claim if @waiting is some(sheet) { sheet.paper.sides != :one_sided and sheet.back is none }
 
 pub fn Press.new() -> Press { Press {} }
 

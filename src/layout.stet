@@ -1,0 +1,116 @@
+// Where a job's indivisible documents lie among its sheets, and so which sheets a jam costs.
+must only panic explicitly
+
+import ./press { Output }
+import ./spans { Span }
+
+pub data Indivisible { name: Text, sheets: Span }
+
+// The outermost indivisible document that has begun and not yet ended.
+data OpenIndivisible { name: Text, sheets_before: Size, open_inside: Size }
+
+// Only the outermost indivisible documents are listed, since those inside one go along with it.
+pub type Layout {
+  pub readonly sheet_count: Size = 0,
+  pub readonly indivisibles: List<Indivisible> = [],
+  open: OpenIndivisible? = none,
+}
+  claim every document in @indivisibles { document.sheets.last <= @sheet_count }
+
+  // No two of them share a sheet.
+  claim every later in 0..@indivisibles.size {
+    every earlier in 0..later {
+      @indivisibles[earlier].sheets.last < @indivisibles[later].sheets.first
+    }
+  }
+
+  claim if @open is some(open) {
+    every document in @indivisibles { document.sheets.last <= open.sheets_before }
+  }
+
+pub fn Layout.new() -> Layout { Layout {} }
+
+pub fn Layout.add(edit self, output: Output) {
+  match output {
+    :sheet(_) => @sheet_count += 1
+    :begin_document(document) => if edit @open is some(open) {
+      open.open_inside += 1
+    } else if document.is_indivisible {
+      @open = OpenIndivisible { name: document.name, sheets_before: @sheet_count, open_inside: 0 }
+    }
+    :end_document => @end_document()
+  }
+}
+
+fn Layout.end_document(edit self) {
+  edit open = @open else return
+  if open.open_inside > 0 {
+    open.open_inside -= 1
+    return
+  }
+
+  if open.sheets_before < @sheet_count {
+    sheets = Span { first: open.sheets_before + 1, last: @sheet_count }
+    @indivisibles.push(Indivisible { name: open.name, sheets })
+  }
+
+  @open = none
+}
+
+pub data NoSuchSheet { sheet: Int, sheet_count: Size }
+
+// Returns whether each of the job's sheets is in one of the spans. Index 0 is for sheet 1.
+pub fn Layout.mark(self, spans: [Span]) -> List<Bool> {
+  claim fails == spans.any(span => span.last > @sheet_count)
+  claim if succeeds {
+    result.size == @sheet_count and every index in 0..result.size {
+      result[index] == spans.any(span => span.first <= index + 1 <= span.last)
+    }
+  }
+
+  var marks = List.filled(@sheet_count, false)
+  for span in spans {
+    if span.last > @sheet_count {
+      fail NoSuchSheet { sheet: span.last, sheet_count: @sheet_count }
+    }
+
+    marks[span.first - 1..span.last].fill(true)
+  }
+
+  marks
+}
+
+// Given whether each sheet was spoiled, returns whether it has to be reprinted.
+pub fn Layout.to_reprint(self, spoiled: [Bool]) -> List<Bool> {
+  require spoiled.size == @sheet_count
+
+  claim result.size == @sheet_count
+  claim every index in 0..@sheet_count {
+    result[index]
+      == (spoiled[index] or @indivisibles.any(document => {
+        document.sheets.first <= index + 1 <= document.sheets.last and is_hit(document, spoiled)
+      }))
+  }
+
+  // Nobody gets part of an indivisible document.
+  claim every document in @indivisibles {
+    every index in document.sheets.first - 1..document.sheets.last {
+      result[index] == result[document.sheets.first - 1]
+    }
+  }
+
+  var chosen = copy spoiled
+  for document in @indivisibles {
+    start = document.sheets.first - 1
+    end = document.sheets.last
+    if spoiled[start..end].has(true) { chosen[start..end].fill(true) }
+  }
+
+  chosen
+}
+
+spec fn is_hit(document: Indivisible, spoiled: [Bool]) -> Bool {
+  any index in 0..spoiled.size {
+    spoiled[index] and document.sheets.first <= index + 1 <= document.sheets.last
+  }
+}
