@@ -59,6 +59,10 @@ fn Layout.end_document(edit self) {
 
 pub data NoSuchSheet { sheet: Int, sheet_count: Size }
 
+pub fn NoSuchSheet.message(self) -> Text {
+  "there's no sheet {@sheet}, since the job has {@sheet_count.with_noun("sheet", "sheets")}"
+}
+
 // Returns whether each of the job's sheets is in one of the spans. Index 0 is for sheet 1.
 pub fn Layout.mark(self, spans: [Span]) -> List<Bool> {
   claim fails == spans.any(span => span.last > @sheet_count)

@@ -2,22 +2,29 @@
 import cli
 import io
 import system
-import ./job_file { FileError }
+import ./job_file { FileError, JobFile }
+import ./layout { NoSuchSheet }
 import ./listing
 import ./playback { BadJob }
 import ./preview { Preview }
+import ./spans { Spans }
 
 // Cuts self-contained reprints from a print job.
 type Command =
   | build(listing: cli.File, Build)  // make a job from a listing that was written by hand
-  | show(job: cli.File)              // print what lands on each sheet
+  | show(job: cli.File, Show)        // print what lands on each sheet
 
 data Build {
   out: cli.File,  // where to write the job
 }
 
+data Show {
+  sheets: Spans?,  // show only these sheets, such as 120-380,402
+}
+
 Command is cli.Cli
 Build is cli.Cli { out as "-o --out FILE" }
+Show is cli.Cli { sheets as "--sheets SHEETS" }
 
 table Problem | exit_code: u8 {
   bad_input   | 1
@@ -39,7 +46,7 @@ fn main() -> u8 {
 fn run(command: Command) fails Failure {
   match command {
     :build(source, options) => build(source, options.out)
-    :show(job) => show(job)
+    :show(job, options) => show(job, options.sheets)
   }
 }
 
@@ -50,17 +57,29 @@ fn build(source: cli.File, out: cli.File) {
   save(out, listing.build(text) catch e { fail bad_input(source, e.message()) })
 }
 
-fn show(job: cli.File) {
+fn show(job: cli.File, sheets: Spans?) {
+  with_job(job, file => {
+    layout = playback.survey(file)
+    chosen = match sheets {
+      some(spans) => layout.mark(spans.list)
+      none => List.filled(layout.sheet_count, true)
+    }
+
+    var preview = Preview()
+    io.with_stdout(add => playback.each_chosen(file, chosen, (sheet_number, output) => {
+      add(preview.text_of(output, sheet_number))
+    }))
+  })
+}
+
+// Opens a job for `work`, and words whatever goes wrong.
+fn with_job(job: cli.File, work: fn(JobFile) fails FileError | BadJob | NoSuchSheet | io.Error) {
   contents = read_file(job)
-  file = job_file.open(contents) catch e { fail bad_input(job, e.message()) }
-  var preview = Preview(), sheet_number = 0
-  io.with_stdout(add => playback.each_output(file, output => {
-    if output is :sheet(_) { sheet_number += 1 }
-    add(preview.text_of(output, sheet_number))
-  })) catch failure {
+  work(job_file.open(contents)) catch failure {
     fail match failure {
       FileError(e) => bad_input(job, e.message())
       BadJob(e) => bad_input(job, e.message())
+      NoSuchSheet(e) => bad_request("{job.text()}: {e.message()}")
       io.Error(e) => not_written(e)
     }
   }

@@ -47,6 +47,23 @@ test "show prints each sheet with the versions that it uses" with scenarios {
   })
 }
 
+test "show --sheets prints just those sheets, inside their documents" with scenarios {
+  expected = """
+    indivisible document Contract
+      document Schedule
+        sheet 3: tray 2, A4 cream, long-edge
+          front: Schedule 1
+            [body v2] Fees
+          back is blank
+
+    """
+  with_letters(() => {
+    expect run_command("show letters.job --sheets 3") == CommandResult { stdout: expected }
+    expect run_command("show letters.job --sheets 3-5")
+      == refusal(2, "letters.job: there's no sheet 5, since the job has 4 sheets")
+  })
+}
+
 test "a job's text can't send escapes to the terminal" with scenarios {
   with_letters(() => {
     write_file("bell.txt", "load 1 A4\npage a\u{1b}[2J\nend page")
