@@ -20,6 +20,10 @@ pub data Sheet { paper: Paper, front: Page, back: Page? }
 // No sheet belongs to two documents side by side, so their bounds fall between sheets.
 pub type Output = begin_document(Document) | end_document | sheet(Sheet)
 
+pub fn Output.as_sheet(self) -> Sheet? {
+  if self is :sheet(sheet) { sheet } else { none }
+}
+
 pub type JobError =
   | undefined_font(Text)
   | undefined_form(Text)

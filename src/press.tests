@@ -1,9 +1,8 @@
 import ./helpers { print_all, records_of }
 
 fn sheets_of(lines: Str) -> List<Sheet> {
-  print_all(records_of("load 1 white; load 2 pink; {lines}")).filter_map(output => {
-    if output is :sheet(sheet) { copy sheet } else { none }
-  })
+  print_all(records_of("load 1 white; load 2 pink; {lines}"))
+    .filter_map(output => output.as_sheet())
 }
 
 // Lays out a job in which a single letter stands for an empty page, and shows each sheet as
