@@ -2,29 +2,38 @@
 import cli
 import io
 import system
+import ./cut { Cut }
 import ./job_file { FileError, JobFile }
 import ./layout { NoSuchSheet }
 import ./listing
 import ./playback { BadJob }
 import ./preview { Preview }
+import ./report
 import ./spans { Spans }
 
 // Cuts self-contained reprints from a print job.
 type Command =
-  | build(listing: cli.File, Build)  // make a job from a listing that was written by hand
-  | show(job: cli.File, Show)        // print what lands on each sheet
+  | cut(job: cli.File, CutOptions)          // write a reprint of spoiled sheets, and list its paper
+  | build(listing: cli.File, BuildOptions)  // make a job from a listing that was written by hand
+  | show(job: cli.File, ShowOptions)        // print what lands on each sheet
 
-data Build {
+data CutOptions {
+  sheets: Spans,  // the spoiled sheets, such as 120-380,402
+  out: cli.File,  // where to write the reprint
+}
+
+data BuildOptions {
   out: cli.File,  // where to write the job
 }
 
-data Show {
+data ShowOptions {
   sheets: Spans?,  // show only these sheets, such as 120-380,402
 }
 
 Command is cli.Cli
-Build is cli.Cli { out as "-o --out FILE" }
-Show is cli.Cli { sheets as "--sheets SHEETS" }
+CutOptions is cli.Cli { sheets as "--sheets SHEETS", out as "-o --out FILE" }
+BuildOptions is cli.Cli { out as "-o --out FILE" }
+ShowOptions is cli.Cli { sheets as "--sheets SHEETS" }
 
 table Problem | exit_code: u8 {
   bad_input   | 1
@@ -45,9 +54,19 @@ fn main() -> u8 {
 
 fn run(command: Command) fails Failure {
   match command {
+    :cut(job, options) => cut_reprint(job, options.sheets, options.out)
     :build(source, options) => build(source, options.out)
     :show(job, options) => show(job, options.sheets)
   }
+}
+
+fn cut_reprint(job: cli.File, spoiled: Spans, out: cli.File) {
+  refuse_to_overwrite(job, out)
+  with_job(job, file => {
+    cut = Cut.of(file, spoiled.list)
+    io.save(out.path(), job_file.encode(cut.records))
+    io.with_stdout(add => add(report.text_of(cut)))
+  })
 }
 
 fn build(source: cli.File, out: cli.File) {

@@ -1,5 +1,8 @@
 // These tests run the real main on a simulated machine.
-import server/scenarios { CommandResult, read_file_bytes, run_command, start_command, write_file }
+import server/scenarios {
+  CommandResult, check_all_or_nothing, check_concurrent, read_file_bytes, run_command,
+  start_command, write_file,
+}
 
 const letters: [u8] = embed "../examples/letters.txt"
 
@@ -64,11 +67,115 @@ test "show --sheets prints just those sheets, inside their documents" with scena
   })
 }
 
+test "a cut reports its sheets and paper, and takes an indivisible document whole" with scenarios {
+  expected = """
+    Spoiled: 2 of 4 sheets
+    Reprint: 3 sheets, with 4 pages and 2 blank backs
+
+    Sheets
+      original  reprint  first page  last page
+      2-4       1-3      Contract 1  Bo 1
+
+    Indivisible documents that are reprinted whole
+      Contract  sheets 2-3  replaces 1 good sheet too
+
+    Fonts and forms
+      font  body        v1  29 bytes
+      font  body        v2  30 bytes
+      font  logo        v2  22 bytes
+      form  letterhead  v1  25 bytes
+
+    Paper
+      tray 1  A4 white  1 sheet
+      tray 2  A4 cream  2 sheets
+
+    """
+  with_letters(() => {
+    expect run_command("cut letters.job --sheets 3-4 -o again.job")
+      == CommandResult { stdout: expected }
+
+    original = run_command("show letters.job --sheets 2-4").stdout
+    expect run_command("show again.job").stdout
+      == original.replace("t 2:", "t 1:").replace("t 3:", "t 2:").replace("t 4:", "t 3:")
+  })
+}
+
+test "a cut says when a tray has to be reloaded" with scenarios {
+  listing = """
+    load 1 white
+    page a
+    end page
+    page b
+    end page
+    load 1 blue
+    page c
+    end page
+    """
+  expected = """
+    Spoiled: 2 of 3 sheets
+    Reprint: 2 sheets, with 2 pages and 0 blank backs
+
+    Sheets
+      original  reprint  first page  last page
+      1         1        a           a
+      3         2        c           c
+
+    Paper
+      tray 1  white  1 sheet
+      tray 1  blue   1 sheet
+
+    Reloads
+      tray 1  blue  before reprint sheet 2
+
+    """
+  with_letters(() => {
+    write_file("blue.txt", listing)
+    expect run_command("build blue.txt -o blue.job") == CommandResult {}
+    expect run_command("cut blue.job --sheets 3,1,3 -o again.job")
+      == CommandResult { stdout: expected }
+  })
+}
+
+test "a cut that's refused writes nothing, and leaves the job alone" with scenarios {
+  with_letters(() => {
+    job = read_file_bytes("letters.job") else panic("it was built")
+    write_file("short.job", job[..job.size - 1])
+
+    expect run_command("cut letters.job --sheets 1 -o ./letters.job")
+      == refusal(2, "--out would overwrite letters.job")
+    expect run_command("cut letters.job --sheets 4-5 -o again.job")
+      == refusal(2, "letters.job: there's no sheet 5, since the job has 4 sheets")
+    expect run_command("cut letters.job --sheets 4-3 -o again.job")
+      == refusal(2, "--sheets has to be sheet numbers from 1, such as 120-380,402 (see --help)")
+    expect run_command("cut short.job --sheets 1 -o again.job")
+      == refusal(1, "short.job: it's damaged or cut short, since its checksum is wrong")
+    expect run_command("cut letters.job --sheets 1 -o nowhere/again.job")
+      == refusal(3, "nowhere/again.job: no such file or folder")
+
+    expect read_file_bytes("again.job") is none
+    expect read_file_bytes("letters.job") == job
+  })
+}
+
+test "whatever fails, a reprint is written whole or not at all" with scenarios {
+  with_letters(() => check_all_or_nothing("cut letters.job --sheets 2 -o again.job"))
+}
+
+test "two cuts to one file act as if one ran after the other" with scenarios {
+  with_letters(
+    () => check_concurrent(
+      "cut letters.job --sheets 1 -o again.job",
+      "cut letters.job --sheets 4 -o again.job",
+    )
+  )
+}
+
 test "a job's text can't send escapes to the terminal" with scenarios {
   with_letters(() => {
     write_file("bell.txt", "load 1 A4\npage a\u{1b}[2J\nend page")
     expect run_command("build bell.txt -o bell.job") == CommandResult {}
     expect run_command("show bell.job").stdout.ends_with("front: a\u{fffd}[2J\n")
+    expect not run_command("cut bell.job --sheets 1 -o again.job").stdout.contains("\u{1b}")
   })
 }
 

@@ -1,0 +1,36 @@
+// Cuts a reprint from a job, in two passes: one to find the sheets, and one to gather them.
+must only panic explicitly
+
+import ./job { Record }
+import ./job_file { JobFile }
+import ./layout { Layout }
+import ./playback
+import ./press { Output, Sheet }
+import ./reprint
+import ./spans { Span }
+
+pub data Cut {
+  layout: Layout,
+
+  // These have an entry for each sheet of the original.
+  spoiled: List<Bool>,
+  chosen: List<Bool>,
+
+  // The reprint, and the sheets that it prints.
+  records: List<Record>,
+  sheets: List<Sheet>,
+}
+
+pub fn Cut.of(file: JobFile, spoiled_spans: [Span]) -> Cut {
+  layout = playback.survey(file)
+  spoiled = layout.mark(spoiled_spans)
+  chosen = layout.to_reprint(spoiled)
+
+  var outputs = List<Output>()
+  playback.each_chosen(file, chosen, (_, output) => outputs.push(output))
+  records = reprint.records_for(outputs) catch _ {
+    panic("what a press put out can be put out again")
+  }
+
+  Cut { layout, spoiled, chosen, records, sheets: outputs.filter_map(output => output.as_sheet()) }
+}

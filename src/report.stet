@@ -1,0 +1,103 @@
+// Tells the operator what's in a reprint, where its sheets belong and what paper it needs.
+must only panic explicitly
+
+import unicode
+import ./cut { Cut }
+import ./paper
+import ./spans { Span, Spans }
+
+pub fn text_of(cut: Cut) -> Text {
+  sections = [
+    summary(cut),
+    placement(cut),
+    whole_documents(cut),
+    resources(cut),
+    paper_needed(cut),
+    reloads(cut),
+  ]
+  sections.join("")
+}
+
+fn summary(cut: Cut) -> Text {
+  spoiled = cut.spoiled.count(is_spoiled => is_spoiled)
+  pages = cut.sheets.size + cut.sheets.count(sheet => sheet.back is not none)
+  blanks = cut.sheets.count(sheet => sheet.back is none and sheet.paper.sides != :one_sided)
+  "Spoiled: {spoiled.with_commas()} of {counted(cut.layout.sheet_count, "sheet")}\n"
+    + "Reprint: {counted(cut.sheets.size, "sheet")}, with {counted(pages, "page")} and "
+    + "{counted(blanks, "blank back")}\n"
+}
+
+// Has a row for each unbroken run of the original's sheets.
+fn placement(cut: Cut) -> Text {
+  var rows: List<List<Text>> = [["original", "reprint", "first page", "last page"]]
+  var rest = cut.sheets[..], done = 0
+  for original in Spans.of_marked(cut.chosen).list {
+    size = original.last - original.first + 1
+    run = rest.first_items(size)
+    first = run.first() else panic("every chosen sheet was gathered")
+    last = run.last() else panic("every chosen sheet was gathered")
+    in_reprint = Span { first: done + 1, last: done + size }
+    rows.push([
+      original.text(),
+      in_reprint.text(),
+      first.front.label,
+      (last.back else last.front).label,
+    ])
+    rest = rest[run.size..]
+    done += size
+  }
+
+  section("Sheets", rows)
+}
+
+// Lists the documents for which good sheets are reprinted too.
+fn whole_documents(cut: Cut) -> Text {
+  var rows = List<List<Text>>()
+  for document in cut.layout.indivisibles {
+    spoiled = cut.spoiled[document.sheets.first - 1..document.sheets.last]
+    if spoiled.has(true) and spoiled.has(false) {
+      good = counted(spoiled.count(is_spoiled => not is_spoiled), "good sheet")
+      rows.push([document.name, "sheets {document.sheets.text()}", "replaces {good} too"])
+    }
+  }
+
+  section("Indivisible documents that are reprinted whole", rows)
+}
+
+fn resources(cut: Cut) -> Text {
+  rows = cut.records.filter_map(record => match record {
+    :define_font(font) => resource_row("font", font.name, font.version, font.glyphs)
+    :define_form(form) => resource_row("form", form.name, form.version, form.artwork)
+    else => none
+  })
+
+  section("Fonts and forms", rows)
+}
+
+fn resource_row(kind: Str, name: Str, version: Int, contents: [u8]) -> List<Text> {
+  [kind, name, "v{version}", counted(contents.size, "byte")]
+}
+
+fn paper_needed(cut: Cut) -> Text {
+  counts = paper.count(cut.sheets).entry_list().sorted_by(entry => entry.key.tray)
+  section("Paper", counts.map(entry => {
+    ["tray {entry.key.tray}", entry.key.stock, counted(entry.value, "sheet")]
+  }))
+}
+
+fn reloads(cut: Cut) -> Text {
+  section("Reloads", paper.reloads(cut.sheets).map(reload => {
+    ["tray {reload.supply.tray}", reload.supply.stock, "before reprint sheet {reload.before_sheet}"]
+  }))
+}
+
+// A section with no rows is left out. The table also makes the job's names safe to print.
+fn section(title: Str, rows: [List<Text>]) -> Text {
+  if rows.is_empty() { return "" }
+  lines = unicode.format_table(rows, []).lines().map(line => "  {line}\n")
+  "\n{title}\n{lines.join("")}"
+}
+
+fn counted(count: Int, noun: Str) -> Text {
+  "{count.with_commas()} {noun}{if count == 1 { "" } else { "s" }}"
+}
