@@ -1,0 +1,50 @@
+import random
+import ./helpers { random_job }
+import ./job_file
+import ./model { ModelSheet, model_reprint, model_sheets }
+import ./paper { Supply }
+import ./spans { Spans }
+
+// Two jobs have their documents at different positions, so this names each by its record, and says
+// which sheet it's first seen on.
+fn describe(records: [Record], sheets: [ModelSheet]) -> List<Text> {
+  sheets.map(sheet => {
+    documents = sheet.documents.map(at => {
+      :begin_document(document) = records[at] else panic("a document begins there")
+      first = sheets.find_where(other => other.documents.has(at)) else panic("this sheet has it")
+      "{document} from {first}"
+    })
+
+    "{sheet.tray} {sheet.stock} {sheet.sides} {sheet.pages} in {documents}"
+  })
+}
+
+// Spoils some of a job's sheets, checks the cut against the model, and returns the reprint.
+fn jam(job: [Record], edit rng: random.Rng) -> List<Record> {
+  spoiled = model_sheets(job).map(_ => rng.chance(0.3))
+  contents = job_file.encode(job)
+  cut = Cut.of(job_file.open(contents), Spans.of_marked(spoiled).list)
+
+  printed = model_sheets(cut.records)
+  expect describe(cut.records, printed) == describe(job, model_reprint(job, spoiled))
+
+  var taken = Map<Supply, Int>()
+  for sheet in printed {
+    taken.increment(Supply { tray: sheet.tray, stock: sheet.stock })
+  }
+
+  expect paper.count(cut.sheets) == taken
+
+  // No document is carried along empty.
+  for at, record in cut.records {
+    if record is :begin_document(_) { expect printed.any(sheet => sheet.documents.has(at)) }
+  }
+
+  cut.records
+}
+
+test "a reprint, and a reprint of that, match the model" (seed: Int) {
+  var rng = random.stream(seed, 1)
+  first_reprint = jam(random_job(seed), edit rng)
+  _ = jam(first_reprint, edit rng)
+}

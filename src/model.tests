@@ -1,0 +1,115 @@
+// A slow model of a job, written from README.md. It keeps no settings: for each page it searches
+// back through the records. Keep it apart from the press, which it's here to check.
+import ./job { Face, Record, Sides }
+
+pub data ModelSheet {
+  tray: Int,
+  stock: Text,
+  sides: Sides,
+
+  // These spell out the front and any back, with the whole contents of their fonts and forms.
+  pages: List<Text>,
+
+  // These are the positions of the records that begin the documents around the sheet.
+  documents: List<Int>,
+}
+
+pub fn model_sheets(records: [Record]) -> List<ModelSheet> {
+  var sheets = List<ModelSheet>(), previous_page = 0
+  for at, record in records {
+    if record is not :begin_page(_) { continue }
+
+    sheet = empty_sheet(records[..at])
+    is_parted = records[previous_page..at].any(between => {
+      between is :new_sheet | :begin_document(_) | :end_document
+    })
+
+    is_back = sheets.last() is some(last)
+      and last.pages.size == 1
+      and last.sides != :one_sided
+      and (last.tray, last.stock, last.sides) == (sheet.tray, sheet.stock, sheet.sides)
+      and not is_parted
+
+    if not is_back { sheets.push(sheet) }
+    sheets[sheets.size - 1].pages.push(page_at(records, at, if is_back { :back } else { :front }))
+    previous_page = at
+  }
+
+  sheets
+}
+
+// Returns the sheets that a jam costs. `is_spoiled` has an entry for each of the job's sheets.
+pub fn model_reprint(records: [Record], is_spoiled: [Bool]) -> List<ModelSheet> {
+  sheets = model_sheets(records)
+  var lost = List<ModelSheet>()
+  for index, sheet in sheets {
+    var is_lost = is_spoiled[index]
+    for other_index, other in sheets {
+      is_bound = sheet.documents.any(at => {
+        other.documents.has(at) and records[at] is :begin_document(it) and it.is_indivisible
+      })
+
+      if is_bound and is_spoiled[other_index] { is_lost = true }
+    }
+
+    if is_lost { lost.push(sheet) }
+  }
+
+  lost
+}
+
+fn empty_sheet(before: [Record]) -> ModelSheet {
+  tray = latest(before, r => if r is :use_tray(tray) { Int(tray) } else { none }) else 1
+  stock = latest(before, r => if r is :load_tray(t, s) and t == tray { copy s } else { none })
+  sides = latest(before, r => if r is :use_sides(sides) { sides } else { none }) else :one_sided
+
+  var documents = List<Int>()
+  for at, record in before {
+    if record is :begin_document(_) { documents.push(at) }
+    if record is :end_document { _ = documents.pop() }
+  }
+
+  ModelSheet { tray, stock: stock else panic("the tray is loaded"), sides, pages: [], documents }
+}
+
+fn page_at(records: [Record], start: Int, face: Face) -> Text {
+  var page = "{background(records[..start], face)}"
+  for at in start..records.size {
+    match records[at] {
+      :begin_page(label) => page.add(" page {label}")
+      :text(text) => {
+        name = latest(records[..at], r => if r is :use_font(name) { copy name } else { none })
+        page.add(" {text} in {font(records[..at], name else panic("a font is chosen"))}")
+      }
+      :end_page => break
+      else => {}
+    }
+  }
+
+  page
+}
+
+fn background(before: [Record], face: Face) -> Text {
+  setting = before.last_where(r => r is :use_background(its_face, _) and its_face == face)
+  some(:use_background(_, some(name))) = setting else return "no form"
+  form = latest(before, r => if r is :define_form(f) and f.name == name {
+    copy f.value
+  } else {
+    none
+  }) else panic("the form is defined")
+
+  "{form} with {form.fonts.map(font_name => font(before, font_name))}"
+}
+
+fn font(before: [Record], name: Str) -> Text {
+  latest(before, r => if r is :define_font(f) and f.name == name { "{f.value}" } else { none })
+    else panic("the font is defined")
+}
+
+fn latest<T: Owned>(before: [Record], find: fn(Record) -> T?) -> T? {
+  for _, record in reverse before {
+    if find(record) is some(found) { return found }
+  }
+
+  none
+}
