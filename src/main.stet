@@ -9,11 +9,13 @@ import ./listing
 import ./playback { BadJob }
 import ./preview { Preview }
 import ./report
+import ./sample
 import ./spans { Spans }
 
 // Cuts self-contained reprints from a print job.
 type Command =
   | cut(job: cli.File, CutOptions)          // write a reprint of spoiled sheets, and list its paper
+  | sample(SampleOptions)                   // invent a long job to try
   | build(listing: cli.File, BuildOptions)  // make a job from a listing that was written by hand
   | show(job: cli.File, ShowOptions)        // print what lands on each sheet
 
@@ -21,6 +23,14 @@ data CutOptions {
   sheets: Spans,  // the spoiled sheets, such as 120-380,402
   out: cli.File,  // where to write the reprint
 }
+
+data SampleOptions {
+  out: cli.File,                 // where to write the job
+  customers: Customers = 2_000,  // each gets about three sheets
+  seed: Int = 1,                 // another seed gives another job
+}
+
+type Customers = Int where it >= 1
 
 data BuildOptions {
   out: cli.File,  // where to write the job
@@ -32,6 +42,7 @@ data ShowOptions {
 
 Command is cli.Cli
 CutOptions is cli.Cli { sheets as "--sheets SHEETS", out as "-o --out FILE" }
+SampleOptions is cli.Cli { out as "-o --out FILE" }
 BuildOptions is cli.Cli { out as "-o --out FILE" }
 ShowOptions is cli.Cli { sheets as "--sheets SHEETS" }
 
@@ -55,6 +66,7 @@ fn main() -> u8 {
 fn run(command: Command) fails Failure {
   match command {
     :cut(job, options) => cut_reprint(job, options.sheets, options.out)
+    :sample(options) => write_sample(options)
     :build(source, options) => build(source, options.out)
     :show(job, options) => show(job, options.sheets)
   }
@@ -67,6 +79,13 @@ fn cut_reprint(job: cli.File, spoiled: Spans, out: cli.File) {
     io.save(out.path(), job_file.encode(cut.records))
     io.with_stdout(add => add(report.text_of(cut)))
   })
+}
+
+fn write_sample(options: SampleOptions) {
+  contents = sample.build(options.customers, options.seed)
+  layout = playback.survey(job_file.open(contents)) catch _ { panic("a sample is a valid job") }
+  save(options.out, contents)
+  Console.print("The job has {layout.sheet_count.with_noun("sheet", "sheets")}.")
 }
 
 fn build(source: cli.File, out: cli.File) {

@@ -170,6 +170,15 @@ test "two cuts to one file act as if one ran after the other" with scenarios {
   )
 }
 
+test "sample writes a job, and says how many sheets it has" with scenarios {
+  with_letters(() => {
+    said = run_command("sample -o mail.job --customers 20 --seed 7")
+    sheets = run_command("show mail.job").stdout.count("  sheet ")
+    expect said == CommandResult { stdout: "The job has {sheets} sheets.\n" }
+    expect run_command("sample -o mail.job --customers 0").exit_code == 2
+  })
+}
+
 test "a job's text can't send escapes to the terminal" with scenarios {
   with_letters(() => {
     write_file("bell.txt", "load 1 A4\npage a\u{1b}[2J\nend page")
