@@ -19,7 +19,7 @@ pub data Cut {
   // The reprint, and the sheets that it prints.
   records: List<Record>,
   sheets: List<Sheet>,
-}
+} where spoiled.size == layout.sheet_count
 
 pub fn Cut.of(file: JobFile, spoiled_spans: [Span]) -> Cut {
   layout = playback.survey(file)

@@ -30,21 +30,19 @@ fn summary(cut: Cut) -> Text {
 // Has a row for each unbroken run of the original's sheets.
 fn placement(cut: Cut) -> Text {
   var rows: List<List<Text>> = [["original", "reprint", "first page", "last page"]]
-  var rest = cut.sheets[..], done = 0
+  var done: Size = 0
   for original in Spans.of_marked(cut.chosen).list {
-    size = original.last - original.first + 1
-    run = rest.first_items(size)
+    run = cut.sheets[done..].first_items(original.last - original.first + 1)
     first = run.first() else panic("every chosen sheet was gathered")
-    last = run.last() else panic("every chosen sheet was gathered")
-    in_reprint = Span { first: done + 1, last: done + size }
+    last = run[run.size - 1]
+    in_reprint = Span { first: done + 1, last: done + run.size }
     rows.push([
       original.text(),
       in_reprint.text(),
       first.front.label,
       (last.back else last.front).label,
     ])
-    rest = rest[run.size..]
-    done += size
+    done += run.size
   }
 
   section("Sheets", rows)

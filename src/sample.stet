@@ -31,12 +31,12 @@ pub fn build(customers: Int, seed: Int) -> List<u8> {
   var mailing = Mailing { rng: random.new(seed) }
   mailing.set_up()
 
-  for branch in 0..customers.ceil_div(customers_per_branch) {
-    first = branch * customers_per_branch + 1
+  for before in 0..customers by customers_per_branch {
+    branch = before / customers_per_branch
     mailing.begin("Branch {branch + 1}", is_indivisible: false)
     mailing.add(:load_tray(plain_tray, plain_stocks[branch % plain_stocks.size]))
-    for customer in first..=min(first + customers_per_branch - 1, customers) {
-      mailing.envelope(customer)
+    for number in 1..=min(customers_per_branch, customers - before) {
+      mailing.envelope(before + number)
     }
 
     mailing.add(:end_document)
