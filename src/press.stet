@@ -10,6 +10,15 @@ pub data Line { font: Frozen<Font>, text: Text }
 
 // A form, with the versions of its fonts that it was printed with.
 pub type Background { pub readonly form: Frozen<Form>, pub readonly fonts: List<Frozen<Font>> }
+  claim @fonts.size == @form.fonts.size
+    and every index in 0..@fonts.size { @fonts[index].name == @form.fonts[index] }
+
+  // A form may name a font twice, but it can't have two versions of it.
+  claim every a in @fonts {
+    every b in @fonts {
+      if a.name == b.name { a == b }
+    }
+  }
 
 pub data Page { label: Text, background: Background?, lines: List<Line> }
 
@@ -59,6 +68,22 @@ pub data Settings {
   font: Text? = none,
 }
 
+// Every definition is filed under its own name.
+spec fn Settings.is_filed(self) -> Bool {
+  (every name, font in @fonts { font.name == name })
+    and every name, form in @forms { form.name == name }
+}
+
+// A page that begins now on this face gets this background.
+pub spec fn Settings.gives(self, face: Face, background: Background?) -> Bool {
+  match background {
+    none => @form_name(face) is none
+    some(it) => @form_name(face) == it.form.name
+      and @forms.get(it.form.name) == it.form
+      and every font in it.fonts { @fonts.get(font.name) == font }
+  }
+}
+
 pub fn Settings.form_name(self, face: Face) -> Text? {
   match face {
     :front => @front_form
@@ -66,9 +91,9 @@ pub fn Settings.form_name(self, face: Face) -> Text? {
   }
 }
 
-fn Settings.paper(self) -> Paper {
-  stock = @stocks.get(@tray) else fail JobError.empty_tray(@tray)
-  Paper { tray: @tray, stock, sides: @sides }
+// Returns none if the tray that's in use hasn't been loaded.
+pub fn Settings.current_paper(self) -> Paper? {
+  Paper { tray: @tray, stock: try @stocks.get(@tray), sides: @sides }
 }
 
 fn Settings.font_named(self, name: Str) -> Frozen<Font> {
@@ -76,10 +101,22 @@ fn Settings.font_named(self, name: Str) -> Frozen<Font> {
 }
 
 fn Settings.background(self, face: Face) -> Background? {
+  proved require @is_filed()
+  claim if succeeds { @gives(face, result) }
+  claim every wanted: Background? {
+    if @gives(face, wanted) { succeeds and result == wanted }
+  }
+
   name = try @form_name(face)
   form = @forms.get(name) else fail JobError.undefined_form(name)
   var fonts = List<Frozen<Font>>()
-  for font_name in form.fonts { fonts.push(@font_named(font_name)) }
+  for done, font_name in form.fonts {
+    invariant fonts.size == done
+      and every index in 0..done { @fonts.get(form.fonts[index]) == fonts[index] }
+
+    fonts.push(@font_named(font_name))
+  }
+
   Background { form, fonts }
 }
 
@@ -95,6 +132,7 @@ pub type Press {
   pub readonly waiting: Sheet? = none,
   pub readonly outputs: List<Output> = [],
 }
+  claim @settings.is_filed()
   claim if @waiting is some(sheet) { sheet.paper.sides != :one_sided and sheet.back is none }
 
 pub fn Press.new() -> Press { Press {} }
@@ -146,7 +184,7 @@ fn Press.end_document(edit self) {
 fn Press.begin_page(edit self, label: Str) {
   if @open_page is not none { fail JobError.unfinished_page }
 
-  paper = @settings.paper()
+  paper = @settings.current_paper() else fail JobError.empty_tray(@settings.tray)
   is_back = @waiting is some(sheet) and sheet.paper == paper
   if not is_back { @new_sheet() }
 

@@ -8,20 +8,42 @@ import ./press { Background, Line, Output, Page, Paper, Press, Sheet }
 // set, so that a font, a form or a setting is written only when a page needs another.
 type Writer { records: List<Record> = [], press: Press = Press() }
 
-// Fails if the documents' bounds don't match up.
 pub fn records_for(outputs: [Output]) -> List<Record> {
+  claim succeeds == is_nested(outputs)
+
+  // With nothing but these records, a press puts out the same documents and sheets. So each page
+  // has the same paper, background and fonts as before, and the same page or blank behind it.
+  claim if succeeds { printed_by(result) == outputs }
+
   var writer = Writer {}
-  for output in outputs { writer.write(output) }
+  for done, output in outputs {
+    invariant writer.is_between_sheets() and writer.press.outputs == outputs[..done]
+    invariant writer.press.open_documents == depth(outputs[..done])
+    invariant every size in 0..=done { depth(outputs[..size]) >= 0 }
+
+    writer.write(output)
+  }
+
   writer.press.finish()
   writer.records
 }
 
 fn Writer.emit(edit self, record: Record) {
+  claim if succeeds and (old self).is_in_step() { @is_in_step() }
+
   @press.obey(record)
   @records.push(record)
 }
 
 fn Writer.write(edit self, output: Output) {
+  proved require @is_between_sheets()
+  claim fails == (output is :end_document and old @press.open_documents == 0)
+  claim if succeeds {
+    @is_between_sheets()
+      and @press.outputs == old @press.outputs + [output]
+      and @press.open_documents == old @press.open_documents + depth([output])
+  }
+
   match output {
     :begin_document(document) => @emit(:begin_document(document))
     :end_document => @emit(:end_document)
@@ -30,21 +52,44 @@ fn Writer.write(edit self, output: Output) {
 }
 
 fn Writer.write_sheet(edit self, sheet: Sheet) {
+  proved require @is_between_sheets()
+  claim succeeds and @is_between_sheets() and @press.open_documents == old @press.open_documents
+  claim @press.outputs == old @press.outputs + [Output.sheet(sheet)]
+
   @use_paper(sheet.paper)
-  @write_page(:front, sheet.front)
+  @fill_page(:front, sheet.front)
+  @emit(:end_page)
   if sheet.back is some(back) {
-    @write_page(:back, back)
+    @fill_page(:back, back)
+    @emit(:end_page)
   } else if sheet.paper.sides != :one_sided {
     // Whatever kept this back blank may have been cut out, and the next front would land on it.
     @emit(:new_sheet)
   }
 }
 
-fn Writer.write_page(edit self, face: Face, page: Page) {
+// Begins a page on the paper that's in use, and writes its lines.
+fn Writer.fill_page(edit self, face: Face, page: Page) {
+  spec paper = old @press.settings.current_paper()
+  proved require @is_in_step() and @press.open_page is none and paper is not none
+  proved require match @press.waiting {
+    some(sheet) => face == :back and sheet.paper == paper
+    none => face == :front
+  }
+
+  claim succeeds and @keeps_sheets_of(old self) and @press.settings.current_paper() == paper
+  claim @press.open_page is some(open) and open.paper == paper and open.page == page
+
   @use_background(face, page.background)
   @emit(:begin_page(page.label))
-  for line in page.lines { @write_line(line) }
-  @emit(:end_page)
+  for done, line in page.lines {
+    invariant @keeps_sheets_of(old self) and @press.settings.current_paper() == paper
+    invariant @press.open_page is some(open)
+      and open.paper == paper
+      and open.page == Page { ..page, lines: page.lines[..done] }
+
+    @write_line(line)
+  }
 }
 
 fn Writer.write_line(edit self, line: Line) {
@@ -54,6 +99,10 @@ fn Writer.write_line(edit self, line: Line) {
 }
 
 fn Writer.use_paper(edit self, paper: Paper) {
+  proved require @is_between_sheets()
+  claim succeeds and @keeps_sheets_of(old self) and @press.open_page is none
+  claim @press.settings.current_paper() == paper
+
   if @press.settings.stocks.get(paper.tray) != paper.stock {
     @emit(:load_tray(paper.tray, paper.stock))
   }
@@ -63,8 +112,22 @@ fn Writer.use_paper(edit self, paper: Paper) {
 }
 
 fn Writer.use_background(edit self, face: Face, background: Background?) {
+  spec paper = old @press.settings.current_paper()
+  proved require @is_in_step() and @press.open_page is none
+  claim succeeds and @keeps_sheets_of(old self) and @press.open_page is none
+  claim @press.settings.current_paper() == paper and @press.settings.gives(face, background)
+
   if background is some(wanted) {
-    for font in wanted.fonts { @define_font(font) }
+    for done, font in wanted.fonts {
+      invariant @keeps_sheets_of(old self) and @press.open_page is none
+      invariant @press.settings.current_paper() == paper
+      invariant every earlier in wanted.fonts[..done] {
+        @press.settings.fonts.get(earlier.name) == earlier
+      }
+
+      @define_font(font)
+    }
+
     if @press.settings.forms.get(wanted.form.name) != wanted.form {
       @emit(:define_form(wanted.form))
     }
@@ -76,4 +139,48 @@ fn Writer.use_background(edit self, face: Face, background: Background?) {
 
 fn Writer.define_font(edit self, font: Frozen<Font>) {
   if @press.settings.fonts.get(font.name) != font { @emit(:define_font(font)) }
+}
+
+// ## The claims' words
+
+// What a fresh press puts out for a whole job, or none if it refuses the job.
+spec fn printed_by(records: [Record]) -> List<Output>? { finished(try press_after(records)) }
+
+spec fn press_after(records: [Record]) -> Press? {
+  last = records.last() else return Press()
+  obeyed(try press_after(records[..records.size - 1]), last)
+}
+
+// A spec function can only edit a press if that's proved never to panic, so these two are ordinary.
+fn obeyed(take press: Press, record: Record) -> Press? {
+  press.obey(record) catch _ { return none }
+  press
+}
+
+fn finished(take press: Press) -> List<Output>? {
+  press.finish() catch _ { return none }
+  press.outputs
+}
+
+// Every document that begins also ends, and none ends before it begins.
+spec fn is_nested(outputs: [Output]) -> Bool {
+  depth(outputs) == 0 and every size in 0..=outputs.size { depth(outputs[..size]) >= 0 }
+}
+
+spec fn depth(outputs: [Output]) -> Int {
+  outputs.count(output => output is :begin_document(_))
+    - outputs.count(output => output is :end_document)
+}
+
+spec fn Writer.is_in_step(self) -> Bool { identical(press_after(@records), some(@press)) }
+
+spec fn Writer.is_between_sheets(self) -> Bool {
+  @is_in_step() and @press.open_page is none and @press.waiting is none
+}
+
+spec fn Writer.keeps_sheets_of(self, before: Writer) -> Bool {
+  @is_in_step()
+    and @press.waiting == before.press.waiting
+    and @press.outputs == before.press.outputs
+    and @press.open_documents == before.press.open_documents
 }
