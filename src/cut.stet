@@ -22,6 +22,12 @@ pub data Cut {
 } where spoiled.size == layout.sheet_count
 
 pub fn Cut.of(file: JobFile, spoiled_spans: [Span]) -> Cut {
+  // The report, and so the paper count, is made from the sheets that the reprint really prints.
+  claim if succeeds {
+    reprint.printed_by(result.records) is some(printed)
+      and result.sheets == printed.filter_map(output => output.as_sheet())
+  }
+
   layout = playback.survey(file)
   spoiled = layout.mark(spoiled_spans)
   chosen = layout.to_reprint(spoiled)

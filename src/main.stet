@@ -73,6 +73,10 @@ fn run(command: Command) fails Failure {
 }
 
 fn cut_reprint(job: cli.File, spoiled: Spans, out: cli.File) {
+  // The job is never overwritten by its own reprint.
+  claim before io.save(path, _, _) { io.is_same_file(job.path(), path) returned false }
+  claim never uses files except [files.read, io.save]
+
   refuse_to_overwrite(job, out)
   with_job(job, file => {
     cut = Cut.of(file, spoiled.list)

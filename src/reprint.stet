@@ -144,7 +144,7 @@ fn Writer.define_font(edit self, font: Frozen<Font>) {
 // ## The claims' words
 
 // What a fresh press puts out for a whole job, or none if it refuses the job.
-spec fn printed_by(records: [Record]) -> List<Output>? { finished(try press_after(records)) }
+pub spec fn printed_by(records: [Record]) -> List<Output>? { finished(try press_after(records)) }
 
 spec fn press_after(records: [Record]) -> Press? {
   last = records.last() else return Press()
