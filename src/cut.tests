@@ -1,8 +1,10 @@
+import crc
 import random
 import ./helpers { random_job }
 import ./job_file
 import ./model { ModelSheet, model_reprint, model_sheets }
 import ./paper { Supply }
+import ./report
 import ./spans { Spans }
 
 // Two jobs have their documents at different positions, so this names each by its record, and says
@@ -47,4 +49,26 @@ test "a reprint, and a reprint of that, match the model" (seed: Int) {
   var rng = random.stream(seed, 1)
   first_reprint = jam(random_job(seed), edit rng)
   _ = jam(first_reprint, edit rng)
+}
+
+// The checksum stops most damage at the door, so this mends it to reach the code behind.
+test "a job that's damaged under a good checksum is refused, or cut as it now reads" (
+  seed: Int,
+  position: u16,
+  byte: u8,
+) {
+  var contents = job_file.encode(random_job(seed))
+  contents.truncate(contents.size - 4)
+  at = Int(position) % contents.size
+  contents[at] = byte
+  contents.put_be32(crc.crc32(0, contents))
+
+  file = job_file.open(contents) catch _ { return }
+  cut = Cut.of(file, [Span { first: 1, last: 1 }]) catch _ { return }
+  expect report.text_of(cut).starts_with("Spoiled: 1 of")
+
+  var job = List<Record>()
+  file.each_record((_, record) => job.push(record))
+  expect describe(cut.records, model_sheets(cut.records))
+    == describe(job, model_reprint(job, cut.spoiled))
 }

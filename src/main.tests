@@ -3,6 +3,7 @@ import server/scenarios {
   CommandResult, check_all_or_nothing, check_concurrent, read_file_bytes, run_command,
   start_command, write_file,
 }
+import ./helpers { records_of }
 
 const letters: [u8] = embed "../examples/letters.txt"
 
@@ -154,6 +155,14 @@ test "a cut that's refused writes nothing, and leaves the job alone" with scenar
 
     expect read_file_bytes("again.job") is none
     expect read_file_bytes("letters.job") == job
+  })
+}
+
+test "a cut checks the whole job, and not just as far as the jam" with scenarios {
+  with_letters(() => {
+    write_file("open.job", job_file.encode(records_of("load 1 A4; page a; end page; document d")))
+    expect run_command("cut open.job --sheets 1 -o again.job")
+      == refusal(1, "open.job: at its end, a document hasn't ended")
   })
 }
 

@@ -1,0 +1,44 @@
+#!/bin/sh
+# Cuts reprints from large and awkward jobs with the built program, $PROGRAM.
+set -eu
+
+without_sheet_numbers() { sed 's/sheet [0-9]*:/sheet:/'; }
+
+# A jam in the middle of a run of over 300,000 sheets.
+"$PROGRAM" sample -o long.job --customers 100000 > /dev/null
+"$PROGRAM" cut long.job --sheets 160000-160400,250000 -o reprint.job > report
+
+# The reprint shows the same as the sheets that the report says it replaces.
+replaced=$(awk '/^$/ { on = 0 } on { printf "%s%s", comma, $1; comma = "," } /^  original/ { on = 1 }' report)
+"$PROGRAM" show long.job --sheets "$replaced" | without_sheet_numbers > expected
+"$PROGRAM" show reprint.job | without_sheet_numbers > actual
+cmp expected actual
+test "$(grep -c 'sheet:' actual)" -ge 402
+test "$(wc -c < reprint.job)" -lt "$(($(wc -c < long.job) / 100))"
+
+for tray in 1 2 3; do
+  reported=$(awk -v tray="$tray" \
+    '/^$/ { on = 0 } on && $2 == tray { sum += $(NF - 1) } /^Paper/ { on = 1 } END { print sum + 0 }' report)
+  test "$reported" = "$(grep -c "sheet: tray $tray," actual)"
+done
+
+# Cutting every sheet of a reprint gives the same file again.
+"$PROGRAM" cut reprint.job --sheets "1-$(grep -c 'sheet:' actual)" -o again.job > /dev/null
+cmp reprint.job again.job
+
+# One sheet of a 100,000-page indivisible book, 100,000 documents deep, with a 20 MB font on every
+# page. This would take minutes if a page cost as much as its depth or its font's size.
+{
+  printf 'load 1 A4\nsides long-edge\nuse big\nfont big 1 '
+  head -c 20000000 /dev/zero | tr '\0' g
+  awk 'BEGIN {
+    print "\nindivisible Book"
+    for (i = 0; i < 100000; i++) print "document Part"
+    for (i = 0; i < 100000; i++) print "page " i "\ntext Words\nend page"
+    for (i = 0; i <= 100000; i++) print "end document"
+  }'
+} > book.txt
+"$PROGRAM" build book.txt -o book.job
+timeout 60 "$PROGRAM" cut book.job --sheets 777 -o book-reprint.job > report
+grep -qF 'Reprint: 50,000 sheets, with 100,000 pages and 0 blank backs' report
+test "$(grep -c '^  font' report)" = 1
