@@ -22,6 +22,12 @@ pub data Cut {
 } where spoiled.size == layout.sheet_count
 
 pub fn Cut.of(file: JobFile, spoiled_spans: [Span]) -> Cut {
+  // The sheets are chosen by the layout's rules, from the spans that were asked for.
+  claim if succeeds {
+    result.spoiled == result.layout.mark(spoiled_spans)
+      and result.chosen == result.layout.to_reprint(result.spoiled)
+  }
+
   // The report, and so the paper count, is made from the sheets that the reprint really prints.
   claim if succeeds {
     reprint.printed_by(result.records) is some(printed)
