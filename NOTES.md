@@ -15,3 +15,12 @@ SPEC.md leaves these open. Each has the answer that the program gives today.
 4. An indivisible document is reprinted whole if any of its sheets was spoiled.
 5. The paper count for each tray is what the reprint will really take from it.
 6. The original job is never overwritten, and a damaged job is refused rather than reprinted wrongly.
+
+## Other rules
+- An indivisible document takes along all the documents inside it, but not the one around it.
+- A font or form is told from another by its whole contents, so replacing one without changing its version still counts.
+- A job that breaks the format anywhere is refused, even if the fault is after the spoiled sheets.
+- Runs of sheets may overlap and come in any order. The reprint has each sheet once, in the job's order.
+- A reprint keeps its pages' labels and the documents around them, but its sheets are numbered from 1 again.
+- If a tray feeds more than one stock during a reprint, each stock is counted separately, and the report says before which sheet to reload it.
+- `--out` replaces a file that's already there, unless it's the command's own input.
