@@ -9,6 +9,7 @@ pub data ModelSheet {
 
   // These spell out the front and any back, with the whole contents of their fonts and forms.
   pages: List<Text>,
+  labels: List<Text>,
 
   // These are the positions of the records that begin the documents around the sheet.
   documents: List<Int>,
@@ -17,7 +18,7 @@ pub data ModelSheet {
 pub fn model_sheets(records: [Record]) -> List<ModelSheet> {
   var sheets = List<ModelSheet>(), previous_page = 0
   for at, record in records {
-    if record is not :begin_page(_) { continue }
+    :begin_page(label) = record else continue
 
     sheet = empty_sheet(records[..at])
     is_parted = records[previous_page..at].any(between => {
@@ -31,7 +32,9 @@ pub fn model_sheets(records: [Record]) -> List<ModelSheet> {
       and not is_parted
 
     if not is_back { sheets.push(sheet) }
-    sheets[sheets.size - 1].pages.push(page_at(records, at, if is_back { :back } else { :front }))
+    edit current = sheets[sheets.size - 1]
+    current.pages.push(page_at(records, at, if is_back { :back } else { :front }))
+    current.labels.push(label)
     previous_page = at
   }
 
@@ -61,6 +64,7 @@ pub fn model_reprint(records: [Record], is_spoiled: [Bool]) -> List<ModelSheet> 
 fn empty_sheet(before: [Record]) -> ModelSheet {
   tray = latest(before, r => if r is :use_tray(tray) { Int(tray) } else { none }) else 1
   stock = latest(before, r => if r is :load_tray(t, s) and t == tray { copy s } else { none })
+    else panic("the tray is loaded")
   sides = latest(before, r => if r is :use_sides(sides) { sides } else { none }) else :one_sided
 
   var documents = List<Int>()
@@ -69,7 +73,7 @@ fn empty_sheet(before: [Record]) -> ModelSheet {
     if record is :end_document { _ = documents.pop() }
   }
 
-  ModelSheet { tray, stock: stock else panic("the tray is loaded"), sides, pages: [], documents }
+  ModelSheet { tray, stock, sides, pages: [], labels: [], documents }
 }
 
 fn page_at(records: [Record], start: Int, face: Face) -> Text {
