@@ -35,8 +35,18 @@ pub fn Encoder.finish(take self) -> List<u8> {
 }
 
 pub fn encode(records: [Record]) -> List<u8> {
+  // The file reads back as it was written.
+  claim records_in(result) == records
+
   var encoder = Encoder()
-  for record in records { encoder.add(record) }
+  for done, record in records {
+    invariant encoder.contents == header() + spelled(records[..done])
+    invariant every earlier in records[..done] { bytes.fits(earlier) }
+
+    encoder.add(record)
+  }
+
+  proof reads_back(encoder.contents, header_size, records)
   encoder.finish()
 }
 
@@ -45,6 +55,9 @@ pub fn encode(records: [Record]) -> List<u8> {
 pub type JobFile { checked: [u8] }
 
 pub fn open(contents: [u8]) -> JobFile {
+  claim succeeds == is_intact(contents)
+  claim if succeeds { result.records() == records_in(contents) }
+
   if not contents.starts_with(signature) { fail FileError.not_a_job }
   if contents.size < header_size + checksum_size { fail FileError.damaged }
 
@@ -63,5 +76,60 @@ pub fn JobFile.each_record<E>(self, handle: fn(Int, Record) fails E) {
     offset = at
     record = bytes.try_decode_at<Record>(@checked, edit at) else fail FileError.bad_record(offset)
     handle(offset, record)
+  }
+}
+
+// ## The claims' words
+
+// The records of a file, or none if it's damaged or any of them can't be read.
+pub spec fn records_in(contents: [u8]) -> List<Record>? {
+  if not is_intact(contents) { return none }
+  records_from(contents[..contents.size - checksum_size], header_size)
+}
+
+pub spec fn JobFile.records(self) -> List<Record>? { records_from(@checked, header_size) }
+
+spec fn is_intact(contents: [u8]) -> Bool {
+  end = contents.size - checksum_size
+  end >= header_size
+    and contents[..header_size] == header()
+    and big_endian(contents[end..]) == crc.crc32_of(0, contents[..end])
+}
+
+spec fn header() -> [u8] { signature.bytes + [format_version] }
+
+spec fn records_from(checked: [u8], at: Int) -> List<Record>? {
+  decreases checked.size - at
+
+  if at >= checked.size { return [] }
+  (record, end) = try record_at(checked, at)
+  if end <= at { return none }
+  [record] + try records_from(checked, end)
+}
+
+// Returns the record at an offset, and where it ends.
+fn record_at(checked: [u8], offset: Int) -> (Record, Int)? {
+  var at = offset
+  record = try bytes.try_decode_at<Record>(checked, edit at)
+  (record, at)
+}
+
+// ## Proof that a file reads back
+
+spec fn spelled(records: [Record]) -> [u8] { records.flat_map(record => bytes.written(record)) }
+
+proof fn reads_back(checked: [u8], at: Int, records: [Record]) {
+  require 0 <= at <= checked.size and checked[at..] == spelled(records)
+  require every record in records { bytes.fits(record) }
+  decreases records.size
+  claim records_from(checked, at) == records
+
+  if records.first() is some(first) {
+    end = at + bytes.written(first).size
+    prove spelled(records) == bytes.written(first) + spelled(records[1..])
+    prove end > at
+    prove checked[at..end] == bytes.written(first)
+    prove record_at(checked, at) is some(found) and found.0 == first and found.1 == end
+    reads_back(checked, end, records[1..])
   }
 }
