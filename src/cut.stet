@@ -5,7 +5,7 @@ import ./job { Record }
 import ./job_file { JobFile }
 import ./layout { Layout }
 import ./playback
-import ./press { Output, Sheet }
+import ./press { Output, Sheet, printed_by }
 import ./reprint
 import ./spans { Span }
 
@@ -30,7 +30,7 @@ pub fn Cut.of(file: JobFile, spoiled_spans: [Span]) -> Cut {
 
   // The report, and so the paper count, is made from the sheets that the reprint really prints.
   claim if succeeds {
-    reprint.printed_by(result.records) is some(printed)
+    printed_by(result.records) is some(printed)
       and result.sheets == printed.filter_map(output => output.as_sheet())
   }
 

@@ -131,6 +131,9 @@ pub type Press {
   // A two-sided sheet whose back may still get a page.
   pub readonly waiting: Sheet? = none,
   pub readonly outputs: List<Output> = [],
+
+  // All that came out before `outputs`.
+  pub readonly unloaded: ProofOnly<List<Output>> = proof_only([]),
 }
   claim @settings.is_filed()
   claim if @waiting is some(sheet) { sheet.paper.sides != :one_sided and sheet.back is none }
@@ -165,6 +168,11 @@ pub fn Press.finish(edit self) {
 // Passes on what has come out so far and forgets it, so that a long job needn't fit in memory.
 pub fn Press.unload<E>(edit self, handle: fn(Output) fails E) {
   for output in @outputs { handle(output) }
+  @discard_outputs()
+}
+
+pub fn Press.discard_outputs(edit self) {
+  @unloaded = proof_only(@unloaded + @outputs)
   @outputs.clear()
 }
 
@@ -212,4 +220,30 @@ fn Press.end_page(edit self) {
 fn Press.new_sheet(edit self) {
   if @open_page is not none { fail JobError.unfinished_page }
   if @waiting.take() is some(sheet) { @outputs.push(:sheet(sheet)) }
+}
+
+// ## What a job prints, for claims
+
+// What a fresh press puts out for a whole job, or none if it refuses the job.
+pub spec fn printed_by(records: [Record]) -> List<Output>? {
+  (try finished(try press_after(records))).unloaded
+}
+
+// A fresh press that has obeyed these records, and was unloaded after each.
+pub spec fn press_after(records: [Record]) -> Press? {
+  last = records.last() else return Press()
+  obeyed(try press_after(records[..records.size - 1]), last)
+}
+
+// A spec function can only edit a press if that's proved never to panic, so these two are ordinary.
+fn obeyed(take press: Press, record: Record) -> Press? {
+  press.obey(record) catch _ { return none }
+  press.discard_outputs()
+  press
+}
+
+fn finished(take press: Press) -> Press? {
+  press.finish() catch _ { return none }
+  press.discard_outputs()
+  press
 }

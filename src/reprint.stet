@@ -2,7 +2,7 @@
 must only panic explicitly
 
 import ./job { Face, Font, Record }
-import ./press { Background, Line, Output, Page, Paper, Press, Sheet }
+import ./press { Background, Line, Output, Page, Paper, Press, Sheet, press_after, printed_by }
 
 // The records so far, and a press that has obeyed them. The press says what the reprint has already
 // set, so that a font, a form or a setting is written only when a page needs another.
@@ -17,7 +17,7 @@ pub fn records_for(outputs: [Output]) -> List<Record> {
 
   var writer = Writer {}
   for done, output in outputs {
-    invariant writer.is_between_sheets() and writer.press.outputs == outputs[..done]
+    invariant writer.is_between_sheets() and writer.press.unloaded == outputs[..done]
     invariant writer.press.open_documents == depth(outputs[..done])
     invariant every size in 0..=done { depth(outputs[..size]) >= 0 }
 
@@ -32,6 +32,7 @@ fn Writer.emit(edit self, record: Record) {
   claim if succeeds and (old self).is_in_step() { @is_in_step() }
 
   @press.obey(record)
+  @press.discard_outputs()
   @records.push(record)
 }
 
@@ -40,7 +41,7 @@ fn Writer.write(edit self, output: Output) {
   claim fails == (output is :end_document and old @press.open_documents == 0)
   claim if succeeds {
     @is_between_sheets()
-      and @press.outputs == old @press.outputs + [output]
+      and @press.unloaded == old @press.unloaded + [output]
       and @press.open_documents == old @press.open_documents + depth([output])
   }
 
@@ -54,7 +55,7 @@ fn Writer.write(edit self, output: Output) {
 fn Writer.write_sheet(edit self, sheet: Sheet) {
   proved require @is_between_sheets()
   claim succeeds and @is_between_sheets() and @press.open_documents == old @press.open_documents
-  claim @press.outputs == old @press.outputs + [Output.sheet(sheet)]
+  claim @press.unloaded == old @press.unloaded + [Output.sheet(sheet)]
 
   @use_paper(sheet.paper)
   @fill_page(:front, sheet.front)
@@ -143,25 +144,6 @@ fn Writer.define_font(edit self, font: Frozen<Font>) {
 
 // ## The claims' words
 
-// What a fresh press puts out for a whole job, or none if it refuses the job.
-pub spec fn printed_by(records: [Record]) -> List<Output>? { finished(try press_after(records)) }
-
-spec fn press_after(records: [Record]) -> Press? {
-  last = records.last() else return Press()
-  obeyed(try press_after(records[..records.size - 1]), last)
-}
-
-// A spec function can only edit a press if that's proved never to panic, so these two are ordinary.
-fn obeyed(take press: Press, record: Record) -> Press? {
-  press.obey(record) catch _ { return none }
-  press
-}
-
-fn finished(take press: Press) -> List<Output>? {
-  press.finish() catch _ { return none }
-  press.outputs
-}
-
 // Every document that begins also ends, and none ends before it begins.
 spec fn is_nested(outputs: [Output]) -> Bool {
   depth(outputs) == 0 and every size in 0..=outputs.size { depth(outputs[..size]) >= 0 }
@@ -172,7 +154,9 @@ spec fn depth(outputs: [Output]) -> Int {
     - outputs.count(output => output is :end_document)
 }
 
-spec fn Writer.is_in_step(self) -> Bool { identical(press_after(@records), some(@press)) }
+spec fn Writer.is_in_step(self) -> Bool {
+  identical(press_after(@records), some(@press)) and @press.outputs.is_empty()
+}
 
 spec fn Writer.is_between_sheets(self) -> Bool {
   @is_in_step() and @press.open_page is none and @press.waiting is none
@@ -181,6 +165,6 @@ spec fn Writer.is_between_sheets(self) -> Bool {
 spec fn Writer.keeps_sheets_of(self, before: Writer) -> Bool {
   @is_in_step()
     and @press.waiting == before.press.waiting
-    and @press.outputs == before.press.outputs
+    and @press.unloaded == before.press.unloaded
     and @press.open_documents == before.press.open_documents
 }
