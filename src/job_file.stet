@@ -75,6 +75,7 @@ pub fn JobFile.each_record<E>(self, handle: fn(Int, Record) fails E) {
   while at < @checked.size {
     offset = at
     record = bytes.try_decode_at<Record>(@checked, edit at) else fail FileError.bad_record(offset)
+    if at <= offset { panic("a record takes at least a byte") }
     handle(offset, record)
   }
 }
@@ -88,6 +89,14 @@ pub spec fn records_in(contents: [u8]) -> List<Record>? {
 }
 
 pub spec fn JobFile.records(self) -> List<Record>? { records_from(@checked, header_size) }
+
+// These are the records before the offset.
+pub spec fn JobFile.has_before(self, offset: Int, earlier: [Record]) -> Bool {
+  match records_from(@checked, offset) {
+    some(rest) => @records() == earlier + rest
+    none => @records() is none
+  }
+}
 
 spec fn is_intact(contents: [u8]) -> Bool {
   end = contents.size - checksum_size

@@ -26,7 +26,7 @@ pub fn build(listing: Str) -> List<u8> {
   var press = Press(), encoder = Encoder()
   each_record(listing, (number, record) => {
     press.obey(record) catch error { fail ListingError.refused(number, error) }
-    press.discard_outputs()
+    press.unload()
     encoder.add(record)
   })
 

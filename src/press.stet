@@ -165,13 +165,8 @@ pub fn Press.finish(edit self) {
   if @open_documents > 0 { fail JobError.unfinished_document }
 }
 
-// Passes on what has come out so far and forgets it, so that a long job needn't fit in memory.
-pub fn Press.unload<E>(edit self, handle: fn(Output) fails E) {
-  for output in @outputs { handle(output) }
-  @discard_outputs()
-}
-
-pub fn Press.discard_outputs(edit self) {
+// Forgets what has come out so far, so that a long job needn't fit in memory.
+pub fn Press.unload(edit self) {
   @unloaded = proof_only(@unloaded + @outputs)
   @outputs.clear()
 }
@@ -238,12 +233,22 @@ pub spec fn press_after(records: [Record]) -> Press? {
 // A spec function can only edit a press if that's proved never to panic, so these two are ordinary.
 fn obeyed(take press: Press, record: Record) -> Press? {
   press.obey(record) catch _ { return none }
-  press.discard_outputs()
+  press.unload()
   press
 }
 
 fn finished(take press: Press) -> Press? {
   press.finish() catch _ { return none }
-  press.discard_outputs()
+  press.unload()
   press
+}
+
+// A press that accepts a job accepts its first `count` records.
+pub proof fn refusal_is_final(records: [Record], count: Int) {
+  decreases records.size
+  claim if 0 <= count <= records.size and press_after(records[..count]) is none {
+    press_after(records) is none
+  }
+
+  if 0 <= count < records.size { refusal_is_final(records[..records.size - 1], count) }
 }

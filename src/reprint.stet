@@ -32,7 +32,7 @@ fn Writer.emit(edit self, record: Record) {
   claim if succeeds and (old self).is_in_step() { @is_in_step() }
 
   @press.obey(record)
-  @press.discard_outputs()
+  @press.unload()
   @records.push(record)
 }
 
