@@ -4,8 +4,9 @@ must only panic explicitly
 import ./job { Record }
 import ./job_file { JobFile }
 import ./layout { Layout }
-import ./playback
-import ./press { Output, Sheet, printed_by }
+import ./printout { is_excerpt, sheets_in }
+import ./playback { outputs_of }
+import ./press { Sheet, printed_by }
 import ./reprint
 import ./spans { Span }
 
@@ -22,6 +23,19 @@ pub data Cut {
 } where spoiled.size == layout.sheet_count
 
 pub fn Cut.of(file: JobFile, spoiled_spans: [Span]) -> Cut {
+  // A cut is refused only if the job is bad or doesn't have one of the sheets.
+  claim succeeds
+    == (outputs_of(file) is some(original)
+      and every span in spoiled_spans { span.last <= sheets_in(original).size })
+
+  // On a fresh press, the reprint gives the original's chosen sheets, each once and in order. A
+  // sheet is its paper, its front and its back or blank, with the whole of every font and form.
+  claim if succeeds {
+    outputs_of(file) is some(original)
+      and printed_by(result.records) is some(printed)
+      and is_excerpt(printed, original, result.chosen)
+  }
+
   // The sheets are chosen by the layout's rules, from the spans that were asked for.
   claim if succeeds {
     result.spoiled == result.layout.mark(spoiled_spans)
@@ -30,16 +44,14 @@ pub fn Cut.of(file: JobFile, spoiled_spans: [Span]) -> Cut {
 
   // The report, and so the paper count, is made from the sheets that the reprint really prints.
   claim if succeeds {
-    printed_by(result.records) is some(printed)
-      and result.sheets == printed.filter_map(output => output.as_sheet())
+    printed_by(result.records) is some(printed) and result.sheets == sheets_in(printed)
   }
 
   layout = playback.survey(file)
   spoiled = layout.mark(spoiled_spans)
   chosen = layout.to_reprint(spoiled)
 
-  var outputs = List<Output>()
-  playback.each_chosen(file, chosen, (_, output) => outputs.push(output))
+  outputs = playback.gather(file, chosen)
   records = reprint.records_for(outputs) catch _ {
     panic("what a press put out can be put out again")
   }

@@ -4,6 +4,7 @@ must only panic explicitly
 import ./job { Document, Record }
 import ./job_file { JobFile }
 import ./layout { Layout }
+import ./printout { is_excerpt, left_open, picked, sheets_in, surroundings }
 import ./press { JobError, Output, Press, press_after, printed_by, refusal_is_final }
 
 // The offset is that of the record at fault, or none if the job ends too early.
@@ -56,12 +57,12 @@ fn pass_on<E>(edit press: Press, edit seen: History, handle: fn(Output) fails E)
 pub fn survey(file: JobFile) -> Layout {
   claim succeeds == (outputs_of(file) is not none)
   claim if succeeds and outputs_of(file) is some(outputs) {
-    result.sheet_count == outputs.count(output => output is :sheet(_))
+    result.sheet_count == sheets_in(outputs).size
   }
 
   var layout = Layout(), seen: History = proof_only([])
   each_output(file, edit seen, output => {
-    invariant layout.sheet_count == seen.count(it => it is :sheet(_))
+    invariant layout.sheet_count == sheets_in(seen).size
 
     layout.add(output)
   })
@@ -72,20 +73,92 @@ pub fn survey(file: JobFile) -> Layout {
 // Passes on the chosen sheets, and the bounds of the documents that have any of them. Each comes
 // with the number of the job's latest sheet. `chosen` has an entry for each sheet of the survey.
 pub fn each_chosen<E>(file: JobFile, chosen: [Bool], handle: fn(Int, Output) fails E) {
+  var picker = Picker {}, seen: History = proof_only([])
+  each_output(file, edit seen, output => picker.offer(output, chosen, handle))
+}
+
+// Returns all that `each_chosen` passes on.
+pub fn gather(file: JobFile, chosen: [Bool]) -> List<Output> {
+  claim succeeds == (outputs_of(file) is not none)
+  claim if succeeds and outputs_of(file) is some(original) { is_excerpt(result, original, chosen) }
+
+  var picker = Picker {}, gathered = List<Output>(), seen: History = proof_only([])
+  each_output(file, edit seen, output => {
+    invariant picker.offered == seen and picker.has_picked(gathered, chosen)
+
+    picker.gather(output, chosen, edit gathered)
+  })
+
+  gathered
+}
+
+type Picker {
   // These are the open documents that have had no chosen sheet yet, outermost first.
-  var held_back = List<Document>(), sheet_number = 0
-  var seen: History = proof_only([])
-  each_output(file, edit seen, output => match output {
-    :begin_document(document) => held_back.push(document)
-    :end_document => if held_back.pop() is none { handle(sheet_number, output) }
+  held_back: List<Document> = [],
+  sheet_number: Int = 0,
+  offered: History = proof_only([]),
+}
+
+fn Picker.offer<E>(edit self, output: Output, chosen: [Bool], handle: fn(Int, Output) fails E) {
+  match output {
+    :begin_document(document) => @held_back.push(document)
+    :end_document => if @held_back.pop() is none { handle(@sheet_number, output) }
     :sheet(_) => {
-      is_chosen = chosen.get(sheet_number) else panic("the survey counted every sheet")
-      sheet_number += 1
+      is_chosen = chosen.get(@sheet_number) else panic("the survey counted every sheet")
+      @sheet_number += 1
       if is_chosen {
-        for document in held_back { handle(sheet_number, :begin_document(document)) }
-        held_back.clear()
-        handle(sheet_number, output)
+        for document in @held_back { handle(@sheet_number, :begin_document(document)) }
+        @held_back.clear()
+        handle(@sheet_number, output)
       }
     }
-  })
+  }
+}
+
+fn Picker.gather(edit self, output: Output, chosen: [Bool], edit gathered: List<Output>) {
+  claim @offered == old @offered + [output]
+  claim if (old self).has_picked(old gathered, chosen) { @has_picked(gathered, chosen) }
+
+  @offer(output, chosen, (_, passed) => gathered.push(passed))
+  @offered = proof_only(@offered + [output])
+  proof if output is :sheet(sheet) {
+    prove if chosen[old @sheet_number] {
+      gathered == old gathered + beginnings(old @held_back) + [output]
+    }
+
+    begins_documents(old gathered, old @held_back)
+    picks_one_more(sheets_in(old @offered), sheet, chosen)
+    picks_one_more(surroundings(old @offered), left_open(old @offered), chosen)
+  }
+}
+
+// ## Proof that what's gathered is an excerpt
+
+spec fn Picker.has_picked(self, gathered: [Output], chosen: [Bool]) -> Bool {
+  is_excerpt(gathered, @offered, chosen)
+    and @sheet_number == sheets_in(@offered).size
+    and left_open(gathered) + @held_back == left_open(@offered)
+}
+
+spec fn beginnings(documents: [Document]) -> List<Output> {
+  documents.map(document => Output.begin_document(document))
+}
+
+proof fn begins_documents(before: [Output], documents: [Document]) {
+  spec after = before + beginnings(documents)
+  claim sheets_in(after) == sheets_in(before) and surroundings(after) == surroundings(before)
+  claim left_open(after) == left_open(before) + documents
+
+  if documents.last() is some(last) {
+    earlier = documents[..documents.size - 1]
+    begins_documents(before, earlier)
+    prove after == before + beginnings(earlier) + [Output.begin_document(last)]
+  }
+}
+
+proof fn picks_one_more<T: Exact>(items: [T], item: T, marks: [Bool]) {
+  claim identical(
+    picked(items + [item], marks),
+    picked(items, marks) + if marks.get(items.size) == true { [item] } else { [] },
+  )
 }

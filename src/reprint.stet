@@ -2,6 +2,7 @@
 must only panic explicitly
 
 import ./job { Face, Font, Record }
+import ./printout { depth, is_nested }
 import ./press { Background, Line, Output, Page, Paper, Press, Sheet, press_after, printed_by }
 
 // The records so far, and a press that has obeyed them. The press says what the reprint has already
@@ -143,16 +144,6 @@ fn Writer.define_font(edit self, font: Frozen<Font>) {
 }
 
 // ## The claims' words
-
-// Every document that begins also ends, and none ends before it begins.
-spec fn is_nested(outputs: [Output]) -> Bool {
-  depth(outputs) == 0 and every size in 0..=outputs.size { depth(outputs[..size]) >= 0 }
-}
-
-spec fn depth(outputs: [Output]) -> Int {
-  outputs.count(output => output is :begin_document(_))
-    - outputs.count(output => output is :end_document)
-}
 
 spec fn Writer.is_in_step(self) -> Bool {
   identical(press_after(@records), some(@press)) and @press.outputs.is_empty()

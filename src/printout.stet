@@ -1,0 +1,48 @@
+// Words for claims about what a press puts out. None of this is built into the program.
+import ./job { Document }
+import ./press { Output, Sheet }
+
+// The excerpt has the original's chosen sheets and no others, each inside the same documents.
+pub spec fn is_excerpt(excerpt: [Output], original: [Output], chosen: [Bool]) -> Bool {
+  sheets_in(excerpt) == picked(sheets_in(original), chosen)
+    and surroundings(excerpt) == picked(surroundings(original), chosen)
+}
+
+pub spec fn sheets_in(outputs: [Output]) -> List<Sheet> {
+  outputs.filter_map(output => if output is :sheet(sheet) { sheet } else { none })
+}
+
+// The items whose place is marked, each once and in order.
+pub spec fn picked<T: Exact>(items: [T], marks: [Bool]) -> List<T> {
+  range_list(0, items.size).filter(index => marks.get(index) == true).map(index => items[index])
+}
+
+// Every document that begins also ends, and none ends before it begins.
+pub spec fn is_nested(outputs: [Output]) -> Bool {
+  depth(outputs) == 0 and every size in 0..=outputs.size { depth(outputs[..size]) >= 0 }
+}
+
+pub spec fn depth(outputs: [Output]) -> Int {
+  outputs.count(output => output is :begin_document(_))
+    - outputs.count(output => output is :end_document)
+}
+
+// For each sheet, the documents around it, outermost first.
+pub spec fn surroundings(outputs: [Output]) -> List<List<Document>> {
+  claim result.size == sheets_in(outputs).size
+
+  last = outputs.last() else return []
+  before = outputs[..outputs.size - 1]
+  if last is :sheet(_) { surroundings(before) + [left_open(before)] } else { surroundings(before) }
+}
+
+// The documents that have begun and not ended, outermost first.
+pub spec fn left_open(outputs: [Output]) -> List<Document> {
+  last = outputs.last() else return []
+  open = left_open(outputs[..outputs.size - 1])
+  match last {
+    :begin_document(document) => open + [document]
+    :end_document => open[..max(open.size - 1, 0)]
+    :sheet(_) => open
+  }
+}
