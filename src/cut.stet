@@ -3,8 +3,8 @@ must only panic explicitly
 
 import ./job { Record }
 import ./job_file { JobFile }
-import ./layout { Layout }
-import ./printout { is_excerpt, sheets_in }
+import ./layout { Layout, chooses_lost_sheets }
+import ./printout { is_excerpt, is_lost, sheets_in }
 import ./playback { outputs_of }
 import ./press { Sheet, printed_by }
 import ./reprint
@@ -36,6 +36,16 @@ pub fn Cut.of(file: JobFile, spoiled_spans: [Span]) -> Cut {
       and is_excerpt(printed, original, result.chosen)
   }
 
+  // A sheet is chosen just if it was spoiled, or shares an indivisible document with one that was.
+  claim if succeeds and outputs_of(file) is some(original) {
+    result.chosen.size == sheets_in(original).size and every index, is_chosen in result.chosen {
+      is_chosen == is_lost(original, result.spoiled, index + 1)
+    }
+  }
+
+  // The indivisible documents that the report may name are the job's own.
+  claim if succeeds and outputs_of(file) is some(original) { result.layout.describes(original) }
+
   // The sheets are chosen by the layout's rules, from the spans that were asked for.
   claim if succeeds {
     result.spoiled == result.layout.mark(spoiled_spans)
@@ -50,6 +60,13 @@ pub fn Cut.of(file: JobFile, spoiled_spans: [Span]) -> Cut {
   layout = playback.survey(file)
   spoiled = layout.mark(spoiled_spans)
   chosen = layout.to_reprint(spoiled)
+  proof if outputs_of(file) is some(original) {
+    prove every index in 0..chosen.size {
+      chosen[index] == is_lost(original, spoiled, index + 1)
+    } by {
+      chooses_lost_sheets(layout, original, spoiled, index)
+    }
+  }
 
   outputs = playback.gather(file, chosen)
   records = reprint.records_for(outputs) catch _ {

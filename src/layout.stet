@@ -2,7 +2,12 @@
 must only panic explicitly
 
 import ./press { Output }
+import ./printout {
+  depth, is_indivisible, is_lost, is_nested, is_open_indivisible, sheets_before, sheets_in,
+}
 import ./spans { Span }
+
+part proofs/layout
 
 pub data Indivisible { name: Text, sheets: Span }
 
@@ -117,4 +122,54 @@ spec fn is_hit(document: Indivisible, spoiled: [Bool]) -> Bool {
   any index in 0..spoiled.size {
     spoiled[index] and document.sheets.first <= index + 1 <= document.sheets.last
   }
+}
+
+// ## What makes a layout true of a job
+
+pub spec fn Layout.describes(self, outputs: [Output]) -> Bool {
+  @sheet_count == sheets_in(outputs).size
+    and @invents_none(outputs)
+    and every end in 0..outputs.size {
+      every begin in 0..end {
+        if is_indivisible(outputs, begin, end) { @covers(outputs, begin, end) }
+      }
+    }
+}
+
+// Each listed document is one of the job's indivisible ones, with its name and just its sheets.
+spec fn Layout.invents_none(self, outputs: [Output]) -> Bool {
+  every listed in @indivisibles {
+    any end in 0..outputs.size {
+      any begin in 0..end { lies_at(listed, outputs, begin, end) }
+    }
+  }
+}
+
+spec fn lies_at(listed: Indivisible, outputs: [Output], begin: Int, end: Int) -> Bool {
+  is_indivisible(outputs, begin, end)
+    and outputs[begin] is :begin_document(document)
+    and listed.name == document.name
+    and listed.sheets.first == sheets_before(outputs, begin) + 1
+    and listed.sheets.last == sheets_before(outputs, end)
+}
+
+// If there are any sheets between these positions, one listed document has them all.
+spec fn Layout.covers(self, outputs: [Output], begin: Int, end: Int) -> Bool {
+  require 0 <= begin <= end <= outputs.size
+
+  first = sheets_before(outputs, begin) + 1
+  last = sheets_before(outputs, end)
+  first > last
+    or any listed in @indivisibles { listed.sheets.first <= first and last <= listed.sheets.last }
+}
+
+// A new layout to which these outputs have been added.
+pub spec fn layout_after(outputs: [Output]) -> Layout? {
+  last = outputs.last() else return Layout()
+  added(try layout_after(outputs[..outputs.size - 1]), last)
+}
+
+fn added(take layout: Layout, output: Output) -> Layout? {
+  layout.add(output)
+  layout
 }

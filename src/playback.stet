@@ -3,9 +3,9 @@ must only panic explicitly
 
 import ./job { Document, Record }
 import ./job_file { JobFile }
-import ./layout { Layout }
+import ./layout { Layout, layout_after, layout_is_true }
 import ./printout { is_excerpt, left_open, picked, sheets_in, surroundings }
-import ./press { JobError, Output, Press, press_after, printed_by, refusal_is_final }
+import ./press { JobError, Output, Press, press_after, printed_by, prints_nested, refusal_is_final }
 
 // The offset is that of the record at fault, or none if the job ends too early.
 pub data BadJob { offset: Int?, error: JobError }
@@ -56,17 +56,17 @@ fn pass_on<E>(edit press: Press, edit seen: History, handle: fn(Output) fails E)
 // Checks the whole job, and finds its sheets and indivisible documents.
 pub fn survey(file: JobFile) -> Layout {
   claim succeeds == (outputs_of(file) is not none)
-  claim if succeeds and outputs_of(file) is some(outputs) {
-    result.sheet_count == sheets_in(outputs).size
-  }
+  claim if succeeds and outputs_of(file) is some(outputs) { result.describes(outputs) }
 
   var layout = Layout(), seen: History = proof_only([])
   each_output(file, edit seen, output => {
-    invariant layout.sheet_count == sheets_in(seen).size
+    invariant layout_after(seen) == layout
 
     layout.add(output)
   })
 
+  proof if file.records() is some(job) { prints_nested(job) }
+  proof layout_is_true(seen)
   layout
 }
 

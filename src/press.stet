@@ -3,6 +3,7 @@
 must only panic explicitly
 
 import ./job { Document, Face, Font, Form, Record, Sides, Tray }
+import ./printout { depth, is_nested }
 
 pub data Paper { tray: Tray, stock: Text, sides: Sides }
 
@@ -243,6 +244,8 @@ fn finished(take press: Press) -> Press? {
   press
 }
 
+// ## Lemmas
+
 // A press that accepts a job accepts its first `count` records.
 pub proof fn refusal_is_final(records: [Record], count: Int) {
   decreases records.size
@@ -251,4 +254,30 @@ pub proof fn refusal_is_final(records: [Record], count: Int) {
   }
 
   if 0 <= count < records.size { refusal_is_final(records[..records.size - 1], count) }
+}
+
+pub proof fn prints_nested(records: [Record]) {
+  claim if printed_by(records) is some(outputs) { is_nested(outputs) }
+
+  counts_open_documents(records)
+}
+
+spec fn Press.has_true_depth(self) -> Bool {
+  @outputs.is_empty()
+    and depth(@unloaded) == @open_documents
+    and every size in 0..=@unloaded.size { depth(@unloaded[..size]) >= 0 }
+}
+
+proof fn counts_open_documents(records: [Record]) {
+  claim if press_after(records) is some(press) { press.has_true_depth() }
+
+  if records.last() is some(last) {
+    counts_open_documents(records[..records.size - 1])
+    if press_after(records[..records.size - 1]) is some(before) { keeps_true_depth(before, last) }
+  }
+}
+
+proof fn keeps_true_depth(before: Press, record: Record) {
+  require before.has_true_depth()
+  claim if obeyed(before, record) is some(after) { after.has_true_depth() }
 }

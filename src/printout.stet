@@ -46,3 +46,43 @@ pub spec fn left_open(outputs: [Output]) -> List<Document> {
     :sheet(_) => open
   }
 }
+
+// ## What a jam costs
+
+// The sheet was spoiled, or is in an indivisible document with one that was. Sheets count from 1.
+pub spec fn is_lost(outputs: [Output], spoiled: [Bool], sheet: Int) -> Bool {
+  spoiled.get(sheet - 1) == true
+    or any index in 0..spoiled.size { spoiled[index] and are_bound(outputs, sheet, index + 1) }
+}
+
+// Some indivisible document, at any depth, has both of these sheets.
+pub spec fn are_bound(outputs: [Output], sheet: Int, other: Int) -> Bool {
+  any end in 0..outputs.size {
+    any begin in 0..end {
+      is_indivisible(outputs, begin, end)
+        and sheets_before(outputs, begin) < sheet <= sheets_before(outputs, end)
+        and sheets_before(outputs, begin) < other <= sheets_before(outputs, end)
+    }
+  }
+}
+
+// The outputs at these positions begin and end one indivisible document.
+pub spec fn is_indivisible(outputs: [Output], begin: Int, end: Int) -> Bool {
+  end < outputs.size
+    and is_open_indivisible(outputs, begin, end)
+    and not is_open_indivisible(outputs, begin, end + 1)
+}
+
+// An indivisible document begins at `begin`, and hasn't ended after `done` outputs.
+pub spec fn is_open_indivisible(outputs: [Output], begin: Int, done: Int) -> Bool {
+  0 <= begin < done <= outputs.size
+    and outputs[begin] is :begin_document(document)
+    and document.is_indivisible
+    and every size in begin + 1..=done { depth(outputs[..size]) > depth(outputs[..begin]) }
+}
+
+pub spec fn sheets_before(outputs: [Output], at: Int) -> Int {
+  require 0 <= at <= outputs.size
+
+  outputs[..at].count(output => output is :sheet(_))
+}
