@@ -77,6 +77,24 @@ fn cut_reprint(job: cli.File, spoiled: Spans, out: cli.File) {
   claim before io.save(path, _, _) { io.is_same_file(job.path(), path) returned false }
   claim never uses files except [files.read, io.save]
 
+  // What's saved, and where, is the cut that was asked for, of the job that was read.
+  claim before Cut.of(file, spans) {
+    spans == spoiled.list and any io.read(path, _) returned contents {
+      path == job.path() and file.records() == job_file.records_in(contents)
+    }
+  }
+
+  claim before io.save(path, contents, _) {
+    path == out.path() and last Cut.of returned cut and job_file.records_in(contents) == cut.records
+  }
+
+  // The report is of that same cut, and isn't made until the reprint is safely saved.
+  claim before report.text_of(reported) {
+    io.save returned _ and last Cut.of returned cut and cut == reported
+  }
+
+  claim if succeeds { io.save returned _ }
+
   refuse_to_overwrite(job, out)
   with_job(job, file => {
     cut = Cut.of(file, spoiled.list)

@@ -18,10 +18,23 @@ expect_text() {
   grep -qF -- "$2" "$1" || { echo "expected '$2' in $1, but got: $(cat "$1")"; exit 1; }
 }
 
-printf 'load 1 A4\npage One\nend page\n' > one.txt
+printf 'load 1 A4\npage One\nend page\npage Two\nend page\n' > one.txt
 expect_exit 0 "$PROGRAM" build one.txt -o one.job
 expect_exit 0 "$PROGRAM" show one.job
 expect_text out 'sheet 1: tray 1, A4, one-sided'
+
+# No other name for the job lets a cut overwrite it.
+cp one.job before.job
+ln -s one.job soft.job
+ln one.job hard.job
+ln -s . here
+for name in soft.job hard.job here/one.job "$PWD/one.job"; do
+  expect_exit 2 "$PROGRAM" cut one.job --sheets 1 -o "$name"
+  expect_text err 'would overwrite'
+  expect_exit 2 "$PROGRAM" cut "$name" --sheets 1 -o one.job
+  expect_text err 'would overwrite'
+done
+cmp before.job one.job
 
 expect_exit 2 "$PROGRAM" show missing.job
 expect_text err 'no such file or folder'
