@@ -4,7 +4,7 @@ must only panic explicitly
 import ./job { Document, Record }
 import ./job_file { JobFile }
 import ./layout { Layout, layout_after, layout_is_true }
-import ./printout { is_excerpt, left_open, picked, sheets_in, surroundings }
+import ./printout { is_excerpt, left_open, picks_one_more, sheets_in, surroundings }
 import ./press { JobError, Output, Press, press_after, printed_by, prints_nested, refusal_is_final }
 
 // The offset is that of the record at fault, or none if the job ends too early.
@@ -154,11 +154,4 @@ proof fn begins_documents(before: [Output], documents: [Document]) {
     begins_documents(before, earlier)
     prove after == before + beginnings(earlier) + [Output.begin_document(last)]
   }
-}
-
-proof fn picks_one_more<T: Exact>(items: [T], item: T, marks: [Bool]) {
-  claim identical(
-    picked(items + [item], marks),
-    picked(items, marks) + if marks.get(items.size) == true { [item] } else { [] },
-  )
 }

@@ -17,6 +17,13 @@ pub spec fn picked<T: Exact>(items: [T], marks: [Bool]) -> List<T> {
   range_list(0, items.size).filter(index => marks.get(index) == true).map(index => items[index])
 }
 
+pub proof fn picks_one_more<T: Exact>(items: [T], item: T, marks: [Bool]) {
+  claim identical(
+    picked(items + [item], marks),
+    picked(items, marks) + if marks.get(items.size) == true { [item] } else { [] },
+  )
+}
+
 // Every document that begins also ends, and none ends before it begins.
 pub spec fn is_nested(outputs: [Output]) -> Bool {
   depth(outputs) == 0 and every size in 0..=outputs.size { depth(outputs[..size]) >= 0 }

@@ -4,7 +4,7 @@ must only panic explicitly
 import unicode
 import ./cut { Cut }
 import ./paper
-import ./spans { Span, Spans }
+import ./runs
 
 pub fn text_of(cut: Cut) -> Text {
   sections = [
@@ -27,22 +27,10 @@ fn summary(cut: Cut) -> Text {
     + "{counted(blanks, "blank back")}\n"
 }
 
-// Has a row for each unbroken run of the original's sheets.
 fn placement(cut: Cut) -> Text {
   var rows: List<List<Text>> = [["original", "reprint", "first page", "last page"]]
-  var done: Size = 0
-  for original in Spans.of_marked(cut.chosen).list {
-    run = cut.sheets[done..].first_items(original.last - original.first + 1)
-    first = run.first() else panic("every chosen sheet was gathered")
-    last = run[run.size - 1]
-    in_reprint = Span { first: done + 1, last: done + run.size }
-    rows.push([
-      original.text(),
-      in_reprint.text(),
-      first.front.label,
-      (last.back else last.front).label,
-    ])
-    done += run.size
+  for run in runs.list(cut.chosen, cut.sheets) {
+    rows.push([run.original.text(), run.reprint.text(), run.first_page, run.last_page])
   }
 
   section("Sheets", rows)

@@ -4,6 +4,7 @@ import ./helpers { random_job, records_of }
 import ./job { Record }
 import ./job_file
 import ./model { ModelSheet, model_reprint, model_sheets }
+import ./spans { Span }
 
 fn cut_of(job: [Record], spoiled: [Bool]) -> Cut {
   var spans = List<Span>()

@@ -33,8 +33,29 @@ fn parse_span(text: Str) -> Span? {
 
 // Returns the fewest spans that cover the marked sheets, where `marks[0]` is for sheet 1.
 pub fn Spans.of_marked(marks: [Bool]) -> Spans {
+  claim every span in result.list { span.last <= marks.size }
+  claim every index, is_marked in marks {
+    is_marked == result.list.any(span => span.first <= index + 1 <= span.last)
+  }
+
+  claim are_apart(result.list)
+
   var list = List<Span>(), first = 1
   for index, is_marked in marks {
+    invariant 1 <= first <= index + 1 and are_apart(list)
+    invariant every at in first - 1..index { marks[at] }
+
+    // A run that goes on from here isn't listed yet.
+    spec is_in_run = marks.get(index) == true
+
+    invariant every span in list {
+      if is_in_run { span.last + 1 < first } else { span.last <= index }
+    }
+
+    invariant every at in 0..if is_in_run { first - 1 } else { index } {
+      marks[at] == list.any(span => span.first <= at + 1 <= span.last)
+    }
+
     sheet = index + 1
     if not is_marked {
       first = sheet + 1
@@ -44,4 +65,11 @@ pub fn Spans.of_marked(marks: [Bool]) -> Spans {
   }
 
   Spans { list }
+}
+
+// They're in order, with a gap between each two.
+spec fn are_apart(spans: [Span]) -> Bool {
+  every later in 0..spans.size {
+    every earlier in 0..later { spans[earlier].last + 1 < spans[later].first }
+  }
 }
