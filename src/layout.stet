@@ -118,6 +118,48 @@ pub fn Layout.to_reprint(self, spoiled: [Bool]) -> List<Bool> {
   chosen
 }
 
+pub data PartlySpoiled { document: Indivisible, good_sheets: Int }
+
+// Returns the documents for which good sheets are reprinted too.
+pub fn Layout.partly_spoiled(self, spoiled: [Bool]) -> List<PartlySpoiled> {
+  require spoiled.size == @sheet_count
+
+  claim result.map(entry => entry.document) == @indivisibles.filter(
+    document => is_hit(document, spoiled) and good_in(document, spoiled) > 0
+  )
+  claim every entry in result { entry.good_sheets == good_in(entry.document, spoiled) }
+
+  // Nobody throws away a document that the reprint doesn't replace.
+  claim every entry in result {
+    every index in entry.document.sheets.first - 1..entry.document.sheets.last {
+      @to_reprint(spoiled).get(index) == true
+    }
+  }
+
+  var found = List<PartlySpoiled>()
+  for done, document in @indivisibles {
+    invariant found.map(entry => entry.document)
+      == @indivisibles[..done].filter(it => is_hit(it, spoiled) and good_in(it, spoiled) > 0)
+    invariant every entry in found {
+      @indivisibles.has(entry.document)
+        and is_hit(entry.document, spoiled)
+        and entry.good_sheets == good_in(entry.document, spoiled)
+    }
+
+    marks = spoiled[document.sheets.first - 1..document.sheets.last]
+    good_sheets = marks.count(is_spoiled => not is_spoiled)
+    prove marks.has(true) == is_hit(document, spoiled)
+    if marks.has(true) and good_sheets > 0 { found.push(PartlySpoiled { document, good_sheets }) }
+  }
+
+  found
+}
+
+spec fn good_in(document: Indivisible, spoiled: [Bool]) -> Int {
+  if document.sheets.last > spoiled.size { return 0 }
+  spoiled[document.sheets.first - 1..document.sheets.last].count(is_spoiled => not is_spoiled)
+}
+
 spec fn is_hit(document: Indivisible, spoiled: [Bool]) -> Bool {
   any index in 0..spoiled.size {
     spoiled[index] and document.sheets.first <= index + 1 <= document.sheets.last

@@ -36,18 +36,13 @@ fn placement(cut: Cut) -> Text {
   section("Sheets", rows)
 }
 
-// Lists the documents for which good sheets are reprinted too.
 fn whole_documents(cut: Cut) -> Text {
-  var rows = List<List<Text>>()
-  for document in cut.layout.indivisibles {
-    spoiled = cut.spoiled[document.sheets.first - 1..document.sheets.last]
-    if spoiled.has(true) and spoiled.has(false) {
-      good = counted(spoiled.count(is_spoiled => not is_spoiled), "good sheet")
-      rows.push([document.name, "sheets {document.sheets.text()}", "replaces {good} too"])
-    }
-  }
-
-  section("Indivisible documents that are reprinted whole", rows)
+  entries = cut.layout.partly_spoiled(cut.spoiled)
+  section("Indivisible documents that are reprinted whole", entries.map(entry => {
+    document = entry.document
+    good = counted(entry.good_sheets, "good sheet")
+    [document.name, "sheets {document.sheets.text()}", "replaces {good} too"]
+  }))
 }
 
 fn resources(cut: Cut) -> Text {
