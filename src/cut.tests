@@ -2,7 +2,7 @@ import crc
 import random
 import ./helpers { random_job }
 import ./job_file
-import ./model { ModelSheet, model_reprint, model_sheets }
+import ./model { ModelSheet, model_accepts, model_reprint, model_sheets }
 import ./paper { Supply }
 import ./report
 import ./spans { Spans }
@@ -49,6 +49,27 @@ test "a reprint, and a reprint of that, match the model" (seed: Int) {
   var rng = random.stream(seed, 1)
   first_reprint = jam(random_job(seed), edit rng)
   _ = jam(first_reprint, edit rng)
+}
+
+// The proofs take the press's word for what a bad job is, so this gets a second opinion.
+test "a job with a record lost or out of place is refused just if the model refuses it" (
+  seed: Int,
+) {
+  var rng = random.stream(seed, 1)
+  for _ in 0..10 {
+    var job = random_job(rng.below(1_000_000))
+    from = rng.below(job.size)
+    record = copy job[from]
+    job.remove_range(from, from + 1)
+    if rng.chance(0.7) { job.insert(rng.below(job.size + 1), record) }
+
+    if model_accepts(job) {
+      _ = jam(job, edit rng)
+    } else {
+      contents = job_file.encode(job)
+      expect Cut.of(job_file.open(contents), []) fails playback.BadJob { .. }
+    }
+  }
 }
 
 // The checksum stops most damage at the door, so this mends it to reach the code behind.

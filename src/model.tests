@@ -61,6 +61,53 @@ pub fn model_reprint(records: [Record], is_spoiled: [Bool]) -> List<ModelSheet> 
   lost
 }
 
+// Returns whether a job keeps to the format. The rest of the model is only for jobs that do.
+pub fn model_accepts(records: [Record]) -> Bool {
+  for at, record in records {
+    before = records[..at]
+    is_allowed = match record {
+      :begin_document(_) | :new_sheet => not is_in_page(before)
+      :end_document => not is_in_page(before) and is_in_document(before)
+      :begin_page(_) => not is_in_page(before) and can_begin_page(before)
+      :text(_) => is_in_page(before)
+        and before.last_where(r => r is :use_font(_)) is some(:use_font(name))
+        and has_font(before, name)
+      :end_page => is_in_page(before)
+      else => true
+    }
+
+    if not is_allowed { return false }
+  }
+
+  not is_in_page(records) and not is_in_document(records)
+}
+
+fn is_in_page(before: [Record]) -> Bool {
+  before.count(r => r is :begin_page(_)) > before.count(r => r is :end_page)
+}
+
+fn is_in_document(before: [Record]) -> Bool {
+  before.count(r => r is :begin_document(_)) > before.count(r => r is :end_document)
+}
+
+fn can_begin_page(before: [Record]) -> Bool {
+  tray = latest(before, r => if r is :use_tray(tray) { Int(tray) } else { none }) else 1
+  if not before.any(r => r is :load_tray(loaded, _) and loaded == tray) { return false }
+
+  // Forms don't affect which face a page lands on, so this finds that without them.
+  bare = before.filter(r => r is not :use_background(_, _)) + [Record.begin_page("next")]
+  face: Face = if model_sheets(bare).last()?.pages.size == 2 { :back } else { :front }
+
+  setting = before.last_where(r => r is :use_background(its_face, _) and its_face == face)
+  some(:use_background(_, some(name))) = setting else return true
+  before.last_where(r => r is :define_form(f) and f.name == name) is some(:define_form(form))
+    and form.fonts.all(font_name => has_font(before, font_name))
+}
+
+fn has_font(before: [Record], name: Str) -> Bool {
+  before.any(r => r is :define_font(f) and f.name == name)
+}
+
 fn empty_sheet(before: [Record]) -> ModelSheet {
   tray = latest(before, r => if r is :use_tray(tray) { Int(tray) } else { none }) else 1
   stock = latest(before, r => if r is :load_tray(t, s) and t == tray { copy s } else { none })
