@@ -210,6 +210,32 @@ test "build says what's wrong, and writes nothing" with scenarios {
   })
 }
 
+test "each fault in a listing has its own message" with scenarios {
+  faults = [
+    ("staple", "line 1 isn't a record"),
+    ("tray 2;page a", "at line 2, tray 2 is used before it's loaded"),
+    ("load 1 A4;background front g;page a", "at line 3, the form g is used before it's defined"),
+    ("load 1 A4;page a;text x", "at line 3, there's text before any font is chosen"),
+    ("end document", "at line 1, no document has begun"),
+    ("load 1 A4;page a", "at its end, a page hasn't ended"),
+  ]
+  with_letters(
+    () => for (lines, message) in faults {
+      write_file("bad.txt", lines.replace(";", "\n"))
+      expect run_command("build bad.txt -o bad.job") == refusal(1, "bad.txt: {message}")
+    }
+  )
+}
+
+test "build and sample exit with 3 if they can't save" with scenarios {
+  with_letters(
+    () => for command in ["build letters.txt", "sample --customers 1"] {
+      expect run_command("{command} -o nowhere/new.job")
+        == refusal(3, "nowhere/new.job: no such file or folder")
+    }
+  )
+}
+
 test "show refuses what isn't a whole, valid job" with scenarios {
   with_letters(() => {
     expect run_command("show missing.job") == refusal(2, "missing.job: no such file or folder")
