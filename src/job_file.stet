@@ -41,7 +41,6 @@ pub fn encode(records: [Record]) -> List<u8> {
   var encoder = Encoder()
   for done, record in records {
     invariant encoder.contents == header() + spelled(records[..done])
-    invariant every earlier in records[..done] { bytes.fits(earlier) }
 
     encoder.add(record)
   }
@@ -136,8 +135,6 @@ proof fn reads_back(checked: [u8], at: Int, records: [Record]) {
   if records.first() is some(first) {
     end = at + bytes.written(first).size
     prove spelled(records) == bytes.written(first) + spelled(records[1..])
-    prove end > at
-    prove checked[at..end] == bytes.written(first)
     prove record_at(checked, at) is some(found) and found.0 == first and found.1 == end
     reads_back(checked, end, records[1..])
   }

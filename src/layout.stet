@@ -137,18 +137,9 @@ pub fn Layout.partly_spoiled(self, spoiled: [Bool]) -> List<PartlySpoiled> {
   }
 
   var found = List<PartlySpoiled>()
-  for done, document in @indivisibles {
-    invariant found.map(entry => entry.document)
-      == @indivisibles[..done].filter(it => is_hit(it, spoiled) and good_in(it, spoiled) > 0)
-    invariant every entry in found {
-      @indivisibles.has(entry.document)
-        and is_hit(entry.document, spoiled)
-        and entry.good_sheets == good_in(entry.document, spoiled)
-    }
-
+  for document in @indivisibles {
     marks = spoiled[document.sheets.first - 1..document.sheets.last]
     good_sheets = marks.count(is_spoiled => not is_spoiled)
-    prove marks.has(true) == is_hit(document, spoiled)
     if marks.has(true) and good_sheets > 0 { found.push(PartlySpoiled { document, good_sheets }) }
   }
 

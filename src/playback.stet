@@ -92,10 +92,13 @@ pub fn gather(file: JobFile, chosen: [Bool]) -> List<Output> {
   gathered
 }
 
+// Picks the chosen sheets, and their documents' bounds, out of a job's outputs.
 type Picker {
   // These are the open documents that have had no chosen sheet yet, outermost first.
   held_back: List<Document> = [],
   sheet_number: Int = 0,
+
+  // What `gather` has offered so far.
   offered: History = proof_only([]),
 }
 
@@ -149,9 +152,5 @@ proof fn begins_documents(before: [Output], documents: [Document]) {
   claim sheets_in(after) == sheets_in(before) and surroundings(after) == surroundings(before)
   claim left_open(after) == left_open(before) + documents
 
-  if documents.last() is some(last) {
-    earlier = documents[..documents.size - 1]
-    begins_documents(before, earlier)
-    prove after == before + beginnings(earlier) + [Output.begin_document(last)]
-  }
+  if documents.size > 0 { begins_documents(before, documents[..documents.size - 1]) }
 }

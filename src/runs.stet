@@ -31,12 +31,10 @@ pub fn list(chosen: [Bool], sheets: [Sheet]) -> List<Run> {
   var runs = List<Run>(), done = 0
   spans = Spans.of_marked(chosen).list
   for index, original in spans {
-    invariant runs.map(run => run.original) == spans[..index]
     invariant done == count_chosen(chosen, if index == 0 { 0 } else { spans[index - 1].last })
     invariant every run in runs { run.is_numbered_by(chosen) and run.is_labeled_by(sheets) }
 
     spec gap = if index == 0 { 0 } else { spans[index - 1].last }
-    prove every at in gap..original.first - 1 { not chosen[at] }
     proof counts_stretch(chosen, gap, original.first - 1, false)
     proof counts_stretch(chosen, original.first - 1, original.last, true)
 

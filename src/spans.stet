@@ -42,7 +42,6 @@ pub fn Spans.of_marked(marks: [Bool]) -> Spans {
 
   var list = List<Span>(), first = 1
   for index, is_marked in marks {
-    invariant 1 <= first <= index + 1 and are_apart(list)
     invariant every at in first - 1..index { marks[at] }
 
     // A run that goes on from here isn't listed yet.

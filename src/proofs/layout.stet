@@ -7,6 +7,8 @@ pub proof fn layout_is_true(outputs: [Output]) {
 
   counts_sheets(outputs)
   stays_up_to_date(outputs, outputs.size)
+
+  // Every document has ended by now, so none is still waiting to be listed.
   prove outermost_open(outputs, outputs.size) is none
 }
 
@@ -22,11 +24,7 @@ pub proof fn chooses_lost_sheets(layout: Layout, outputs: [Output], spoiled: [Bo
 proof fn counts_sheets(outputs: [Output]) {
   claim sheets_in(outputs).size == sheets_before(outputs, outputs.size)
 
-  if outputs.last() is some(last) {
-    earlier = outputs[..outputs.size - 1]
-    counts_sheets(earlier)
-    prove sheets_in(earlier + [last]).size == sheets_in(earlier).size + Int(last is :sheet(_))
-  }
+  if outputs.size > 0 { counts_sheets(outputs[..outputs.size - 1]) }
 }
 
 // Where the outermost indivisible document that's open after `done` outputs began.
@@ -81,31 +79,12 @@ proof fn stays_up_to_date(outputs: [Output], done: Int) {
     at = done - 1
     stays_up_to_date(outputs, at)
     if layout_after(outputs[..at]) is some(before) and added(before, outputs[at]) is some(after) {
-      keeps_tracking(before, after, outputs, at)
-      keeps_inventing_none(before, after, outputs, at)
       keeps_missing_none(before, after, outputs, at)
     }
   }
 }
 
-proof fn keeps_tracking(before: Layout, after: Layout, outputs: [Output], at: Int) {
-  require 0 <= at < outputs.size and added(before, outputs[at]) == after
-  require before.tracks_open(outputs, at)
-  claim after.tracks_open(outputs, at + 1)
-}
-
-proof fn keeps_inventing_none(before: Layout, after: Layout, outputs: [Output], at: Int) {
-  require 0 <= at < outputs.size and added(before, outputs[at]) == after
-  require before.tracks_open(outputs, at) and before.invents_none(outputs)
-  claim after.invents_none(outputs)
-
-  if outermost_open(outputs, at) is some(begin)
-      and after.indivisibles.size > before.indivisibles.size {
-    prove is_indivisible(outputs, begin, at)
-    prove lies_at(after.indivisibles[before.indivisibles.size], outputs, begin, at)
-  }
-}
-
+// When the outermost document ends, its entry covers all those that were inside it.
 proof fn keeps_missing_none(before: Layout, after: Layout, outputs: [Output], at: Int) {
   require 0 <= at < outputs.size and added(before, outputs[at]) == after
   require before.tracks_open(outputs, at) and before.misses_none(outputs, at)

@@ -36,8 +36,6 @@ proof fn run_is_a_copy(run: Run, original: [Sheet], chosen: [Bool]) {
   counts_stretch(chosen, start, run.original.last, true)
   prove every offset in 0..run.original.last - start {
     picked(original, chosen).get(run.reprint.first - 1 + offset) == original[start + offset]
-  } by {
-    counts_stretch(chosen, start, start + offset, true)
   }
 }
 
