@@ -22,5 +22,6 @@ SPEC.md leaves these open. Each has the answer that the program gives today.
 - A job that breaks the format anywhere is refused, even if the fault is after the spoiled sheets.
 - Runs of sheets may overlap and come in any order. The reprint has each sheet once, in the job's order.
 - A reprint keeps its pages' labels and the documents around them, but its sheets are numbered from 1 again.
+- The report lists an indivisible document only if it has both spoiled and good sheets, and isn't inside another indivisible one.
 - If a tray feeds more than one stock during a reprint, each stock is counted separately, and the report says before which sheet to reload it.
 - `--out` replaces a file that's already there, unless it's the command's own input.

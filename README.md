@@ -69,15 +69,25 @@ A page goes on the back of the page before it if that's a two-sided front with t
 The binary file is `PJOB`, the byte 1, each `Record` of src/job.stet in Stet's binary encoding, and a big-endian CRC-32 of all that. A reprint is a job like any other, so it can be cut again after a second jam.
 
 ## What's proved, and what's tested
-Proved, for every run that returns:
-- **The right sheets are chosen.** They're exactly the spoiled ones, and all the sheets of each indivisible document that has a spoiled one. A sheet number past the job's end is refused, and no other is. Finding where the documents lie, and then gathering the chosen sheets, are only tested.
-- **The reprint is exact and stands alone.** Given only the reprint's records, a fresh simulated press puts out the gathered sheets, in order and in the same documents. Each has the same tray, stock and sides, the same front and back or blank, and the same contents of every font and form. Reading the original and saving the reprint as bytes are only tested.
-- **The paper count is right.** It's worked out from the sheets that the reprint prints, and gives the number for each tray and stock. Putting it in the report is only tested.
-- **`cut` saves only after finding that its output isn't the job's own file.**
+The proofs take the simulated press of src/press.stet as the meaning of a job, and the decoder of Stet's `bytes` as the meaning of a record. They cover every run that doesn't panic or run out of memory. The main claims are on `Cut.of` in src/cut.stet, and src/printout.stet defines their words.
+
+Proved:
+- **The right sheets are chosen.** They're exactly the spoiled ones, and those that share an indivisible document of the job, at any depth, with a spoiled one. Reading the numbers from `--sheets` is only tested.
+- **The reprint is the original's chosen sheets, and stands alone.** Given only the reprint, a fresh press puts out each of them once, in order, and no others. Each has the same tray, stock and sides, the same front and back or blank, and the same contents of every font and form. The documents around it have the same names and kinds. That neighboring documents of one name aren't merged, and that none is split or left empty, is only tested.
+- **A job is cut unless it's bad or lacks one of the sheets.** It's bad if its header or checksum is wrong, a record can't be read, or the press refuses it anywhere. That damage does change the checksum is only tested, by cutting a file short and flipping each bit.
+- **`cut` saves that reprint, and spares the job.** What it saves to `--out` reads back as the reprint of the file that it read, and it saves only after finding that `--out` isn't that file. Recognizing a link to the job is only tested, and nothing guards against one that's made during the run.
+- **The report's runs are right.** They cover just the chosen sheets, each run of the reprint is a copy of the original's run beside it, and the labels are those of its first and last pages.
+- **So are its indivisible documents.** Each is one of the job's, with its true name, sheets and count of good sheets, and is reprinted whole. One that has both spoiled and good sheets is listed, or lies within one that is.
+- **So are its paper count and reloads.** They're worked out from the sheets that the reprint prints. There's a count for each tray and stock, and a reload just where a tray's stock changes.
+
+The last three stop at the functions that work out the figures. Passing the cut to those, and putting their answers into words, are only tested.
 
 Only tested:
-- That the simulated press follows the rules under "Jobs". Whole cuts of random jobs are compared with a separate, slow model.
-- That a job's file reads back as it was written, and that one which is cut short or has a flipped bit is refused.
+- That the simulated press follows the rules under "Jobs". Whole cuts of random jobs are compared with a separate, slow model, and so is which jobs are refused when a record is lost or moved.
+- The report's text, with its summary and its list of fonts and forms. Every line is compared with a model's, on random jobs.
 - That a reprint has no font, form or setting that it could do without.
 - That a reprint is written whole or not at all, through kills, power cuts and disk failures.
-- The listing's syntax, the sheet numbers' syntax, the report, `show` and `sample`.
+- That the file's format hasn't changed since the first version.
+- The command line, the messages and exit codes, `build`, `show` and `sample`.
+
+Checked on every cut, by a panic that no test has reached: each record takes at least a byte, the job's two passes agree on the number of sheets, and the gathered documents begin and end in pairs.

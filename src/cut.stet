@@ -4,9 +4,9 @@ must only panic explicitly
 import ./job { Record }
 import ./job_file { JobFile }
 import ./layout { Layout, chooses_lost_sheets }
-import ./printout { is_excerpt, is_lost, sheets_in }
 import ./playback { outputs_of }
 import ./press { Sheet, printed_by }
+import ./printout { is_excerpt, is_lost, sheets_in }
 import ./reprint
 import ./spans { Span }
 
