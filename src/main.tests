@@ -101,6 +101,13 @@ test "a cut reports its sheets and paper, and takes an indivisible document whol
   })
 }
 
+test "a second --sheets adds to the first" with scenarios {
+  with_letters(() => {
+    report = run_command("cut letters.job --sheets 1 --sheets 4 -o again.job").stdout
+    expect report.starts_with("Spoiled: 2 of 4 sheets\n")
+  })
+}
+
 test "a cut says when a tray has to be reloaded" with scenarios {
   listing = """
     load 1 white
