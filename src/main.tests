@@ -1,4 +1,5 @@
 // These tests run the real main on a simulated machine.
+import random
 import server/scenarios {
   CommandResult, check_all_or_nothing, check_concurrent, read_file_bytes, run_command,
   start_command, write_file,
@@ -106,6 +107,37 @@ test "a second --sheets adds to the first" with scenarios {
     report = run_command("cut letters.job --sheets 1 --sheets 4 -o again.job").stdout
     expect report.starts_with("Spoiled: 2 of 4 sheets\n")
   })
+}
+
+test "cut and show take just the sheets that are named, however they're grouped" (seed: Int)
+    with scenarios {
+  sheet_count = 20
+  var rng = random.new(seed), options = "", named = Set<Int>()
+  for index in 0..rng.between(1, 5) {
+    first = rng.between(1, sheet_count)
+    last = min(first + rng.below(4), sheet_count)
+    for sheet in first..=last { named.add(sheet) }
+
+    option = if rng.chance(0.5) { " --sheets " } else { " --sheets=" }
+    options.add(if index > 0 and rng.chance(0.5) { "," } else { option })
+    options.add(if first == last { "{first}" } else { "{first}-{last}" })
+  }
+
+  var listing = "load 1 A4"
+  for sheet in 1..=sheet_count { listing.add("; page {sheet}; end page") }
+
+  expected = named.keys().sorted().map(sheet => "{sheet}")
+  scenarios.run(main, autostart: false, () => {
+    write_file("numbered.job", job_file.encode(records_of(listing)))
+    expect run_command("cut numbered.job{options} -o again.job").exit_code == 0
+    expect fronts_shown("again.job") == expected
+    expect fronts_shown("numbered.job{options}") == expected
+  })
+}
+
+fn fronts_shown(arguments: Str) -> List<Text> {
+  shown = run_command("show {arguments}").stdout
+  shown.lines().filter_map(line => copy try line.strip_prefix("  front: "))
 }
 
 test "a cut says when a tray has to be reloaded" with scenarios {
