@@ -15,7 +15,7 @@ A jam has spoiled some sheets in the middle of a long print run. `recut` cuts a 
 | `sample -o FILE [--customers N] [--seed N]` | Invents a bank's mailing, of about three sheets for each customer |
 | `build LISTING -o FILE` | Makes a job from a listing that you write |
 
-Sheets are numbered from 1, in the order that they leave the press. The exit code is 1 for a bad job or listing, 2 for a bad request or a file that can't be read, and 3 if the output can't be written.
+Sheets are numbered from 1, in the order that they leave the press. `--sheets` may be given more than once, and all of them count. The exit code is 1 for a bad job or listing, 2 for a bad request or a file that can't be read, and 3 if the output can't be written.
 
 The job's file is held in memory. Cutting 400 sheets from a 750 MB job of 3.3 million took 2.3 seconds and 760 MB. Reprinting nearly all of that job took 10 seconds and 7.7 GB.
 

@@ -10,7 +10,7 @@ import ./playback { BadJob }
 import ./preview { Preview }
 import ./report
 import ./sample
-import ./spans { Spans }
+import ./spans { Span, Spans }
 
 // Cuts self-contained reprints from a print job.
 type Command =
@@ -20,9 +20,11 @@ type Command =
   | show(job: cli.File, ShowOptions)        // print what lands on each sheet
 
 data CutOptions {
-  sheets: Spans,  // the spoiled sheets, such as 120-380,402
-  out: cli.File,  // where to write the reprint
+  sheets: SpoiledSheets,  // the spoiled sheets, such as 120-380,402
+  out: cli.File,          // where to write the reprint
 }
+
+type SpoiledSheets = List<Spans> where it.size > 0
 
 data SampleOptions {
   out: cli.File,                 // where to write the job
@@ -37,7 +39,7 @@ data BuildOptions {
 }
 
 data ShowOptions {
-  sheets: Spans?,  // show only these sheets, such as 120-380,402
+  sheets: List<Spans>,  // show only these sheets, such as 120-380,402
 }
 
 Command is cli.Cli
@@ -64,8 +66,15 @@ fn main() -> u8 {
 }
 
 fn run(command: Command) fails Failure {
+  // A cut is given its own files, and just the sheets that any of the --sheets options name.
+  claim before cut_reprint(read, spoiled, written) {
+    command is :cut(job, options) and read == job and written == options.out and every span: Span {
+      spoiled.list.has(span) == options.sheets.any(given => given.list.has(span))
+    }
+  }
+
   match command {
-    :cut(job, options) => cut_reprint(job, options.sheets, options.out)
+    :cut(job, options) => cut_reprint(job, Spans.joined(options.sheets), options.out)
     :sample(options) => write_sample(options)
     :build(source, options) => build(source, options.out)
     :show(job, options) => show(job, options.sheets)
@@ -117,12 +126,13 @@ fn build(source: cli.File, out: cli.File) {
   save(out, listing.build(text) catch e { fail bad_input(source, e.message()) })
 }
 
-fn show(job: cli.File, sheets: Spans?) {
+fn show(job: cli.File, sheets: [Spans]) {
   with_job(job, file => {
     layout = playback.survey(file)
-    chosen = match sheets {
-      some(spans) => layout.mark(spans.list)
-      none => List.filled(layout.sheet_count, true)
+    chosen = if sheets.is_empty() {
+      List.filled(layout.sheet_count, true)
+    } else {
+      layout.mark(Spans.joined(sheets).list)
     }
 
     var preview = Preview()

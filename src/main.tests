@@ -187,6 +187,8 @@ test "a cut that's refused writes nothing, and leaves the job alone" with scenar
       == refusal(2, "letters.job: there's no sheet 5, since the job has 4 sheets")
     expect run_command("cut letters.job --sheets 4-3 -o again.job")
       == refusal(2, "--sheets has to be sheet numbers from 1, such as 120-380,402 (see --help)")
+    expect run_command("cut letters.job -o again.job")
+      == refusal(2, "--sheets is needed (see --help)")
     expect run_command("cut short.job --sheets 1 -o again.job")
       == refusal(1, "short.job: it's damaged or cut short, since its checksum is wrong")
     expect run_command("cut letters.job --sheets 1 -o nowhere/again.job")

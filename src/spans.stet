@@ -31,6 +31,10 @@ fn parse_span(text: Str) -> Span? {
   if 1 <= first <= last { Span { first, last } } else { none }
 }
 
+pub fn Spans.joined(groups: [Spans]) -> Spans {
+  Spans { list: groups.flat_map(group => copy group.list) }
+}
+
 // Returns the fewest spans that cover the marked sheets, where `marks[0]` is for sheet 1.
 pub fn Spans.of_marked(marks: [Bool]) -> Spans {
   claim every span in result.list { span.last <= marks.size }
