@@ -1,7 +1,9 @@
 // These tests run the real main on a simulated machine.
+import file_details
 import random
+import sim
 import server/scenarios {
-  CommandResult, check_all_or_nothing, check_concurrent, read_file_bytes, run_command,
+  CommandResult, check_all_or_nothing, check_concurrent, main_host, read_file_bytes, run_command,
   start_command, write_file,
 }
 import ./helpers { records_of }
@@ -197,6 +199,46 @@ test "a cut that's refused writes nothing, and leaves the job alone" with scenar
     expect read_file_bytes("again.job") is none
     expect read_file_bytes("letters.job") == job
   })
+}
+
+test "a cut spares its job if --out becomes a link to it meanwhile" with scenarios {
+  with_letters(() => {
+    job = read_file_bytes("letters.job") else panic("it was built")
+    command = "cut in --sheets 1 -o out"
+    expect run_disturbed(command, job, operation_after_read(command, job), :link_to_input)
+      == refusal(2, "--out would overwrite in")
+    expect read_file_bytes("in") == job
+  })
+}
+
+type Disturbance = move_input_away | link_to_input
+
+// Runs a command on the files "in" and "out", and changes those just before one of its operations.
+fn run_disturbed(command: Str, input: [u8], operation: Int, how: Disturbance) -> CommandResult {
+  main_host().edit_disk(disk => {
+    with Fs = edit disk { _ = Fs.rename(:path("out"), :path("elsewhere")) }
+  })
+
+  write_file("in", input)
+  sim.pause_at_file_operation(operation, 1m, () => run_command(command), _ => disturb(how)).0
+}
+
+fn disturb(how: Disturbance) {
+  main_host().edit_disk(disk => {
+    with Fs, Disk, FileInfo, FileControl = edit disk {
+      match how {
+        :move_input_away => expect Fs.rename(:path("in"), :path("elsewhere")) is :done
+        :link_to_input => file_details.make_symlink("in", "out") catch _ { panic("out is free") }
+      }
+    }
+  })
+}
+
+// A command does its work just before this operation, the first at which it no longer needs "in".
+fn operation_after_read(command: Str, input: [u8]) -> Int {
+  var operation = 1
+  while run_disturbed(command, input, operation, :move_input_away).exit_code != 0 { operation += 1 }
+  operation
 }
 
 test "a cut checks the whole job, and not just as far as the jam" with scenarios {
