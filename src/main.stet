@@ -82,8 +82,12 @@ fn run(command: Command) fails Failure {
 }
 
 fn cut_reprint(job: cli.File, spoiled: Spans, out: cli.File) {
-  // The job is never overwritten by its own reprint.
-  claim before io.save(path, _, _) { io.is_same_file(job.path(), path) returned false }
+  // Nothing is saved unless, once the work is done, --out is found not to be the job.
+  claim before io.save(path, _, _) {
+    job_file.encode returned _
+      and after job_file.encode returned _ { io.is_same_file(job.path(), path) returned false }
+  }
+
   claim never uses files except [files.read, io.save]
 
   // What's saved, and where, is the cut that was asked for, of the job that was read.
@@ -120,6 +124,14 @@ fn write_sample(options: SampleOptions) {
 }
 
 fn build(source: cli.File, out: cli.File) {
+  // Nothing is saved unless, once the work is done, --out is found not to be the listing.
+  claim before io.save(path, _, _) {
+    listing.build returned _
+      and after listing.build returned _ { io.is_same_file(source.path(), path) returned false }
+  }
+
+  claim never uses files except [files.read, io.save]
+
   refuse_to_overwrite(source, out)
   contents = read_file(source)
   text = contents.utf8() else fail bad_input(source, "it isn't UTF-8 text")

@@ -211,7 +211,21 @@ test "a cut spares its job if --out becomes a link to it meanwhile" with scenari
   })
 }
 
-type Disturbance = move_input_away | link_to_input
+test "no command overwrites an input that gets the --out name before its work is done"
+    with scenarios {
+  how: Disturbance = each(:link_to_input, :move_input_to_out, :link_to_new_input)
+  with_letters(() => {
+    (command, source) =
+      each(("cut in --sheets 1 -o out", "letters.job"), ("build in -o out", "letters.txt"))
+    input = read_file_bytes(source) else panic("it's there")
+    for operation in 1..=operation_after_read(command, input) {
+      expect run_disturbed(command, input, operation, how).exit_code == 2
+      expect read_file_bytes(if how == :move_input_to_out { "out" } else { "in" }) == input
+    }
+  })
+}
+
+type Disturbance = move_input_away | move_input_to_out | link_to_input | link_to_new_input
 
 // Runs a command on the files "in" and "out", and changes those just before one of its operations.
 fn run_disturbed(command: Str, input: [u8], operation: Int, how: Disturbance) -> CommandResult {
@@ -220,6 +234,7 @@ fn run_disturbed(command: Str, input: [u8], operation: Int, how: Disturbance) ->
   })
 
   write_file("in", input)
+  write_file("new", input)
   sim.pause_at_file_operation(operation, 1m, () => run_command(command), _ => disturb(how)).0
 }
 
@@ -228,7 +243,11 @@ fn disturb(how: Disturbance) {
     with Fs, Disk, FileInfo, FileControl = edit disk {
       match how {
         :move_input_away => expect Fs.rename(:path("in"), :path("elsewhere")) is :done
-        :link_to_input => file_details.make_symlink("in", "out") catch _ { panic("out is free") }
+        :move_input_to_out => expect Fs.rename(:path("in"), :path("out")) is :done
+        :link_to_input | :link_to_new_input => {
+          if how == :link_to_new_input { expect Fs.rename(:path("new"), :path("in")) is :done }
+          file_details.make_symlink("in", "out") catch _ { panic("out is free") }
+        }
       }
     }
   })
