@@ -108,12 +108,12 @@ fn cut_reprint(job: cli.File, spoiled: Spans, out: cli.File) {
 
   claim if succeeds { io.save returned _ }
 
-  refuse_to_overwrite(job, out)
-  with_job(job, file => {
-    cut = Cut.of(file, spoiled.list)
-    io.save(out.path(), job_file.encode(cut.records))
-    io.with_stdout(add => add(report.text_of(cut)))
-  })
+  original = stat_of(job)
+  cut = with_job(job, file => Cut.of(file, spoiled.list))
+  reprint = job_file.encode(cut.records)
+  refuse_to_overwrite(job, original, out)
+  save(out, reprint)
+  io.with_stdout(add => add(report.text_of(cut))) catch e { fail not_written(e) }
 }
 
 fn write_sample(options: SampleOptions) {
@@ -132,10 +132,12 @@ fn build(source: cli.File, out: cli.File) {
 
   claim never uses files except [files.read, io.save]
 
-  refuse_to_overwrite(source, out)
+  original = stat_of(source)
   contents = read_file(source)
   text = contents.utf8() else fail bad_input(source, "it isn't UTF-8 text")
-  save(out, listing.build(text) catch e { fail bad_input(source, e.message()) })
+  job = listing.build(text) catch e { fail bad_input(source, e.message()) }
+  refuse_to_overwrite(source, original, out)
+  save(out, job)
 }
 
 fn show(job: cli.File, sheets: [Spans]) {
@@ -155,7 +157,10 @@ fn show(job: cli.File, sheets: [Spans]) {
 }
 
 // Opens a job for `work`, and words whatever goes wrong.
-fn with_job(job: cli.File, work: fn(JobFile) fails FileError | BadJob | NoSuchSheet | io.Error) {
+fn with_job<T: Owned>(
+  job: cli.File,
+  work: fn(JobFile) -> T fails FileError | BadJob | NoSuchSheet | io.Error,
+) -> T {
   contents = read_file(job)
   work(job_file.open(contents)) catch failure {
     fail match failure {
@@ -171,9 +176,15 @@ fn read_file(file: cli.File) -> List<u8> {
   io.read(file.path()) catch e { fail bad_request(e.unquoted()) }
 }
 
-fn refuse_to_overwrite(input: cli.File, out: cli.File) {
-  is_same = io.is_same_file(input.path(), out.path()) catch e { fail bad_request(e.unquoted()) }
-  if is_same { fail bad_request("--out would overwrite {input.text()}") }
+fn stat_of(file: cli.File) -> system.Stat? {
+  io.stat(file.path()) catch e { fail bad_request(e.unquoted()) }
+}
+
+// `original` is the input as it was at the start, since it may have been moved to --out by now.
+fn refuse_to_overwrite(input: cli.File, original: system.Stat?, out: cli.File) {
+  is_input = io.is_same_file(input.path(), out.path()) catch e { fail bad_request(e.unquoted()) }
+  was_input = original is some(read) and stat_of(out) is some(found) and read.is_same_file(found)
+  if is_input or was_input { fail bad_request("--out would overwrite {input.text()}") }
 }
 
 fn save(out: cli.File, contents: [u8]) {
