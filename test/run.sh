@@ -36,6 +36,10 @@ for name in soft.job hard.job here/one.job "$PWD/one.job"; do
 done
 cmp before.job one.job
 
+# The report goes to standard output, so it would spoil a reprint that went there too.
+expect_exit 2 "$PROGRAM" cut one.job --sheets 1 -o /dev/stdout
+expect_text err "--out can't be standard output"
+
 expect_exit 2 "$PROGRAM" show missing.job
 expect_text err 'no such file or folder'
 
