@@ -40,6 +40,24 @@ cmp before.job one.job
 expect_exit 2 "$PROGRAM" cut one.job --sheets 1 -o /dev/stdout
 expect_text err "--out can't be standard output"
 
+# Whatever --out names, a command that succeeds has left a whole job there, and all that it prints.
+ln -s /dev/stdout linked
+for command in 'cut one.job --sheets 1' 'sample --customers 1' 'build one.txt'; do
+  "$PROGRAM" $command -o expected.job > expected.txt
+  for name in /dev/stdout /dev/fd/1 linked printed apart.job; do
+    "$PROGRAM" $command -o "$name" > printed 2> err || { test "$name" != apart.job; continue; }
+    if [ "$name" = apart.job ]; then saved=apart.job; else saved=printed; fi
+    cmp -s expected.job "$saved" || { echo "$command -o $name: the job is damaged"; exit 1; }
+    if [ -s expected.txt ]; then
+      cmp -s expected.txt printed || { echo "$command -o $name: the report is lost"; exit 1; }
+    fi
+  done
+
+  "$PROGRAM" $command -o /dev/stdout 2> err | cat > piped
+  if [ -s piped ]; then cmp expected.job piped; fi
+  "$PROGRAM" $command -o /dev/null > /dev/null
+done
+
 expect_exit 2 "$PROGRAM" show missing.job
 expect_text err 'no such file or folder'
 
