@@ -25,3 +25,4 @@ SPEC.md leaves these open. Each has the answer that the program gives today.
 - The report lists an indivisible document only if it has both spoiled and good sheets, and isn't inside another indivisible one.
 - If a tray feeds more than one stock during a reprint, each stock is counted separately, and the report says before which sheet to reload it.
 - `--out` replaces a file that's already there, unless it's the command's own input.
+- `cut` and `sample` refuse an `--out` that's their own standard output, since what they print would spoil the job. Both may go to /dev/null.

@@ -108,6 +108,7 @@ fn cut_reprint(job: cli.File, spoiled: Spans, out: cli.File) {
 
   claim if succeeds { io.save returned _ }
 
+  refuse_standard_output(out)
   original = stat_of(job)
   cut = with_job(job, file => Cut.of(file, spoiled.list))
   reprint = job_file.encode(cut.records)
@@ -117,6 +118,7 @@ fn cut_reprint(job: cli.File, spoiled: Spans, out: cli.File) {
 }
 
 fn write_sample(options: SampleOptions) {
+  refuse_standard_output(options.out)
   contents = sample.build(options.customers, options.seed)
   layout = playback.survey(job_file.open(contents)) catch _ { panic("a sample is a valid job") }
   save(options.out, contents)
@@ -182,9 +184,20 @@ fn stat_of(file: cli.File) -> system.Stat? {
 
 // `original` is the input as it was at the start, since it may have been moved to --out by now.
 fn refuse_to_overwrite(input: cli.File, original: system.Stat?, out: cli.File) {
-  is_input = io.is_same_file(input.path(), out.path()) catch e { fail bad_request(e.unquoted()) }
+  is_input = leads_to(out, input.path())
   was_input = original is some(read) and stat_of(out) is some(found) and read.is_same_file(found)
   if is_input or was_input { fail bad_request("--out would overwrite {input.text()}") }
+}
+
+// What a command prints mustn't land in the job that it saves, though both may be thrown away.
+fn refuse_standard_output(out: cli.File) {
+  if leads_to(out, "/dev/stdout") and not leads_to(out, "/dev/null") {
+    fail bad_request("--out can't be standard output, since the report goes there")
+  }
+}
+
+fn leads_to(out: cli.File, path: Path) -> Bool {
+  io.is_same_file(path, out.path()) catch e { fail bad_request(e.unquoted()) }
 }
 
 fn save(out: cli.File, contents: [u8]) {
