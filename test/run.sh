@@ -58,6 +58,9 @@ for command in 'cut one.job --sheets 1' 'sample --customers 1' 'build one.txt'; 
   "$PROGRAM" $command -o /dev/null > /dev/null
 done
 
+ln -s loop loop
+expect_exit 3 "$PROGRAM" cut one.job --sheets 1 -o loop/again.job
+
 expect_exit 2 "$PROGRAM" show missing.job
 expect_text err 'no such file or folder'
 
