@@ -61,6 +61,18 @@ done
 ln -s loop loop
 expect_exit 3 "$PROGRAM" cut one.job --sheets 1 -o loop/again.job
 
+# Every command exits with 3 if it can't save or can't print, whatever the reason.
+for command in 'cut one.job --sheets 1' 'sample --customers 1' 'build one.txt'; do
+  for name in nowhere/new.job before.job/new.job . loop "$(printf '%0300d' 0)"; do
+    expect_exit 3 "$PROGRAM" $command -o "$name"
+  done
+done
+
+for command in 'cut one.job --sheets 1 -o new.job' 'sample --customers 1 -o new.job' 'show one.job'; do
+  expect_exit 3 sh -c '"$@" >&-' sh "$PROGRAM" $command
+  if [ -c /dev/full ]; then expect_exit 3 sh -c '"$@" > /dev/full' sh "$PROGRAM" $command; fi
+done
+
 expect_exit 2 "$PROGRAM" show missing.job
 expect_text err 'no such file or folder'
 
