@@ -114,7 +114,7 @@ fn cut_reprint(job: cli.File, spoiled: Spans, out: cli.File) {
   reprint = job_file.encode(cut.records)
   refuse_to_overwrite(job, original, out)
   save(out, reprint)
-  io.with_stdout(add => add(report.text_of(cut))) catch e { fail not_written(e) }
+  print(report.text_of(cut))
 }
 
 fn write_sample(options: SampleOptions) {
@@ -122,7 +122,7 @@ fn write_sample(options: SampleOptions) {
   contents = sample.build(options.customers, options.seed)
   layout = playback.survey(job_file.open(contents)) catch _ { panic("a sample is a valid job") }
   save(options.out, contents)
-  Console.print("The job has {layout.sheet_count.with_noun("sheet", "sheets")}.")
+  print("The job has {layout.sheet_count.with_noun("sheet", "sheets")}.\n")
 }
 
 fn build(source: cli.File, out: cli.File) {
@@ -184,9 +184,11 @@ fn stat_of(file: cli.File) -> system.Stat? {
 
 // `original` is the input as it was at the start, since it may have been moved to --out by now.
 fn refuse_to_overwrite(input: cli.File, original: system.Stat?, out: cli.File) {
-  is_input = leads_to(out, input.path())
-  was_input = original is some(read) and stat_of(out) is some(found) and read.is_same_file(found)
-  if is_input or was_input { fail bad_request("--out would overwrite {input.text()}") }
+  replaced = io.stat(out.path()) catch e { fail not_written(e) }
+  was_input = original is some(read) and replaced is some(found) and read.is_same_file(found)
+  if was_input or leads_to(out, input.path()) {
+    fail bad_request("--out would overwrite {input.text()}")
+  }
 }
 
 // What a command prints mustn't land in the job that it saves, though both may be thrown away.
@@ -197,11 +199,15 @@ fn refuse_standard_output(out: cli.File) {
 }
 
 fn leads_to(out: cli.File, path: Path) -> Bool {
-  io.is_same_file(path, out.path()) catch e { fail bad_request(e.unquoted()) }
+  io.is_same_file(path, out.path()) catch e { fail not_written(e) }
 }
 
 fn save(out: cli.File, contents: [u8]) {
   io.save(out.path(), contents) catch e { fail not_written(e) }
+}
+
+fn print(text: Str) {
+  io.with_stdout(add => add(text)) catch e { fail not_written(e) }
 }
 
 fn bad_input(file: cli.File, message: Str) -> Failure {
