@@ -42,3 +42,16 @@ cmp reprint.job again.job
 timeout 60 "$PROGRAM" cut book.job --sheets 777 -o book-reprint.job > report
 grep -qF 'Reprint: 50,000 sheets, with 100,000 pages and 0 blank backs' report
 test "$(grep -c '^  font' report)" = 1
+
+# Jobs that were put together from parts often send the same font again.
+{
+  printf 'load 1 A4\nuse big\n'
+  for part in 1 2; do
+    printf 'font big 1 '
+    head -c 20000000 /dev/zero | tr '\0' g
+    awk 'BEGIN { for (i = 0; i < 50000; i++) print "\npage " i "\ntext Words\nend page" }'
+  done
+} > parts.txt
+"$PROGRAM" build parts.txt -o parts.job
+timeout 20 "$PROGRAM" cut parts.job --sheets 50000-100000 -o parts-reprint.job > report
+test "$(grep -c '^  font' report)" = 1
