@@ -172,6 +172,32 @@ pub fn Press.unload(edit self) {
   @outputs.clear()
 }
 
+// Returns whether this is the font that's now defined under its name.
+pub fn Press.recognize_font(edit self, font: Frozen<Font>) -> Bool {
+  claim identical(self, old self) and result == (@settings.fonts.get(font.name) == font)
+
+  recognize(edit @settings.fonts, font.name, font)
+}
+
+pub fn Press.recognize_form(edit self, form: Frozen<Form>) -> Bool {
+  claim identical(self, old self) and result == (@settings.forms.get(form.name) == form)
+
+  recognize(edit @settings.forms, form.name, form)
+}
+
+// Keeps `wanted` in place of an equal definition. Comparing a Frozen with itself is quick, but an
+// equal copy would be read to its end at every use.
+fn recognize<T: Equal + Owned>(
+  edit defined: Map<Text, Frozen<T>>,
+  name: Str,
+  wanted: Frozen<T>,
+) -> Bool {
+  edit held = defined.get(name) else return false
+  if held != wanted { return false }
+  held = wanted
+  true
+}
+
 fn Press.begin_document(edit self, document: Document) {
   @new_sheet()
   @open_documents += 1

@@ -130,9 +130,7 @@ fn Writer.use_background(edit self, face: Face, background: Background?) {
       @define_font(font)
     }
 
-    if @press.settings.forms.get(wanted.form.name) != wanted.form {
-      @emit(:define_form(wanted.form))
-    }
+    if not @press.recognize_form(wanted.form) { @emit(:define_form(wanted.form)) }
   }
 
   name = background.map(wanted => copy wanted.form.name)
@@ -140,7 +138,7 @@ fn Writer.use_background(edit self, face: Face, background: Background?) {
 }
 
 fn Writer.define_font(edit self, font: Frozen<Font>) {
-  if @press.settings.fonts.get(font.name) != font { @emit(:define_font(font)) }
+  if not @press.recognize_font(font) { @emit(:define_font(font)) }
 }
 
 // ## The claims' words
