@@ -4,8 +4,13 @@ must only panic explicitly
 import ./job { Document, Record }
 import ./job_file { JobFile }
 import ./layout { Layout, layout_after, layout_is_true }
-import ./printout { is_excerpt, left_open, picks_one_more, sheets_in, surroundings }
-import ./press { JobError, Output, Press, press_after, printed_by, prints_nested, refusal_is_final }
+import ./printout {
+  has_no_empty_document, is_excerpt, left_open, picks_one_more, shared_documents, sheets_in,
+  still_open, surroundings,
+}
+import ./press {
+  JobError, Output, Press, Sheet, press_after, printed_by, prints_nested, refusal_is_final,
+}
 
 // The offset is that of the record at fault, or none if the job ends too early.
 pub data BadJob { offset: Int?, error: JobError }
@@ -130,6 +135,7 @@ fn Picker.gather(edit self, output: Output, chosen: [Bool], edit gathered: List<
     }
 
     begins_documents(old gathered, old @held_back)
+    fills_documents(old gathered, old @held_back, sheet)
     picks_one_more(sheets_in(old @offered), sheet, chosen)
     picks_one_more(surroundings(old @offered), left_open(old @offered), chosen)
   }
@@ -141,6 +147,8 @@ spec fn Picker.has_picked(self, gathered: [Output], chosen: [Bool]) -> Bool {
   is_excerpt(gathered, @offered, chosen)
     and @sheet_number == sheets_in(@offered).size
     and left_open(gathered) + @held_back == left_open(@offered)
+    and still_open(@offered, chosen) == left_open(gathered).size
+    and still_open(gathered, []) == left_open(gathered).size
 }
 
 spec fn beginnings(documents: [Document]) -> List<Output> {
@@ -151,6 +159,14 @@ proof fn begins_documents(before: [Output], documents: [Document]) {
   spec after = before + beginnings(documents)
   claim sheets_in(after) == sheets_in(before) and surroundings(after) == surroundings(before)
   claim left_open(after) == left_open(before) + documents
+  claim shared_documents(after, []) == shared_documents(before, [])
+  claim still_open(after, []) == still_open(before, [])
 
   if documents.size > 0 { begins_documents(before, documents[..documents.size - 1]) }
+}
+
+proof fn fills_documents(before: [Output], documents: [Document], sheet: Sheet) {
+  claim if has_no_empty_document(before) {
+    has_no_empty_document(before + beginnings(documents) + [Output.sheet(sheet)])
+  }
 }

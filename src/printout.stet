@@ -2,10 +2,13 @@
 import ./job { Document }
 import ./press { Output, Sheet }
 
-// The excerpt has the original's chosen sheets and no others, each inside the same documents.
+// The excerpt has the original's chosen sheets and no others, each inside the same documents. None
+// of those is split, merged with a neighbor of the same name or left empty.
 pub spec fn is_excerpt(excerpt: [Output], original: [Output], chosen: [Bool]) -> Bool {
   sheets_in(excerpt) == picked(sheets_in(original), chosen)
     and surroundings(excerpt) == picked(surroundings(original), chosen)
+    and shared_documents(excerpt, []) == shared_documents(original, chosen)
+    and has_no_empty_document(excerpt)
 }
 
 pub spec fn sheets_in(outputs: [Output]) -> List<Sheet> {
@@ -51,6 +54,33 @@ pub spec fn left_open(outputs: [Output]) -> List<Document> {
     :begin_document(document) => open + [document]
     :end_document => open[..max(open.size - 1, 0)]
     :sheet(_) => open
+  }
+}
+
+// For each sheet, how many documents it shares with the one before, skipping any marked false.
+pub spec fn shared_documents(outputs: [Output], marks: [Bool]) -> List<Int> {
+  if outputs.is_empty() { return [] }
+  before = outputs[..outputs.size - 1]
+  earlier = shared_documents(before, marks)
+  if ends_with_sheet(outputs, marks) { earlier + [still_open(before, marks)] } else { earlier }
+}
+
+// How many of the documents around the latest sheet haven't ended.
+pub spec fn still_open(outputs: [Output], marks: [Bool]) -> Int {
+  if outputs.is_empty() { return 0 }
+  open = left_open(outputs).size
+  if ends_with_sheet(outputs, marks) { return open }
+  min(open, still_open(outputs[..outputs.size - 1], marks))
+}
+
+spec fn ends_with_sheet(outputs: [Output], marks: [Bool]) -> Bool {
+  outputs.last() is some(:sheet(_)) and marks.get(sheets_in(outputs).size - 1) != false
+}
+
+// Something other than its end follows each document's beginning.
+pub spec fn has_no_empty_document(outputs: [Output]) -> Bool {
+  every at, output in outputs {
+    if output is :begin_document(_) { outputs.get(at + 1) is some(:sheet(_) | :begin_document(_)) }
   }
 }
 
