@@ -135,6 +135,8 @@ proof fn reads_back(checked: [u8], at: Int, records: [Record]) {
   if records.first() is some(first) {
     end = at + bytes.written(first).size
     prove spelled(records) == bytes.written(first) + spelled(records[1..])
+
+    // The decoder gives back the first record, and stops where the next begins.
     prove record_at(checked, at) is some(found) and found.0 == first and found.1 == end
     reads_back(checked, end, records[1..])
   }

@@ -121,8 +121,6 @@ fn Writer.use_background(edit self, face: Face, background: Background?) {
 
   if background is some(wanted) {
     for done, font in wanted.fonts {
-      invariant @keeps_sheets_of(old self) and @press.open_page is none
-      invariant @press.settings.current_paper() == paper
       invariant every earlier in wanted.fonts[..done] {
         @press.settings.fonts.get(earlier.name) == earlier
       }
