@@ -7,6 +7,9 @@ SPEC.md leaves these open. Each has the answer that the program gives today.
 - **Can two documents share a sheet?** No. Every document, at any depth, starts on a new sheet, and so does whatever follows it.
 - **Which version of a font does a form use?** The one that's current when the page begins, and not the one from when the form was defined.
 - **Does a blank back get the background form for backs?** No. Nothing is printed on it.
+- **Is `--sheets 4,050` one sheet or two?** Two, 4 and 50, since a comma always separates. But the report writes its counts as 4,050, and an operator who does the same gets the wrong sheets with no warning. Separating runs in another way would let this be refused.
+- **Is there a limit on a name's length, or on a form's number of fonts?** No, though every page pays for them. With a stock name of 1 MB, or a form with 5,000 fonts, any cut of a 50,000-page job takes about 5 seconds. A long name also widens every row of its table in the report.
+- **May a reprint be too large for memory?** No. It's held whole, at over 2 KB a sheet for the sample, which suits a jam but not restarting a run of millions.
 
 ## Rules that must always hold
 1. Every spoiled sheet is reprinted, once and in its original order, and no good sheet is reprinted unless rule 4 calls for it.

@@ -15,7 +15,7 @@ A jam has spoiled some sheets in the middle of a long print run. `recut` cuts a 
 | `sample -o FILE [--customers N] [--seed N]` | Invents a bank's mailing, of about three sheets for each customer |
 | `build LISTING -o FILE` | Makes a job from a listing that you write |
 
-Sheets are numbered from 1, in the order that they leave the press. `--sheets` may be given more than once, and all of them count. The exit code is 1 for a bad job or listing, 2 for a bad request or a file that can't be read, and 3 if the output can't be written.
+Sheets are numbered from 1, in the order that they leave the press. A comma separates sheets, so write 4050 and not 4,050. `--sheets` may be given more than once, and each adds to the others. The exit code is 1 for a bad job or listing, 2 for a bad request or a file that can't be read, and 3 if the output can't be written.
 
 The job's file is held in memory. Cutting 400 sheets from a 750 MB job of 3.3 million took 2.3 seconds and 760 MB. Reprinting nearly all of that job took 10 seconds and 7.7 GB.
 
@@ -72,7 +72,7 @@ The binary file is `PJOB`, the byte 1, each `Record` of src/job.stet in Stet's b
 The proofs take the simulated press of src/press.stet as the meaning of a job, and the decoder of Stet's `bytes` as the meaning of a record. They cover every run that doesn't panic or run out of memory. The main claims are on `Cut.of` in src/cut.stet, and src/printout.stet defines their words.
 
 Proved:
-- **The right sheets are chosen.** They're exactly the spoiled ones, and those that share an indivisible document of the job, at any depth, with a spoiled one. Reading the numbers from `--sheets` is only tested.
+- **The right sheets are chosen.** They're exactly the spoiled ones, and those that share an indivisible document of the job, at any depth, with a spoiled one. No `--sheets` option is left out of a cut, though reading their numbers is only tested.
 - **The reprint is the original's chosen sheets, and stands alone.** Given only the reprint, a fresh press puts out each of them once, in order, and no others. Each has the same tray, stock and sides, the same front and back or blank, and the same contents of every font and form. The documents around it have the same names and kinds, and none is split, merged with a neighbor or left empty.
 - **A job is cut unless it's bad or lacks one of the sheets.** It's bad if its header or checksum is wrong, a record can't be read, or the press refuses it anywhere. That damage does change the checksum is only tested, by cutting a file short and flipping each bit.
 - **`cut` saves that reprint, and spares the job.** What it saves to `--out` reads back as the reprint of the file that it read, and it saves only if it finds, once the reprint is ready, that `--out` isn't that file. `build` spares its listing in the same way. Recognizing a link to the job, or a job that was moved to `--out` during the cut, is only tested. A link or a move that comes between that check and the end of the save isn't noticed.
@@ -87,6 +87,7 @@ Only tested:
 - The report's text, with its summary and its list of fonts and forms. Every line is compared with a model's, on random jobs.
 - That a reprint has no font, form or setting that it could do without.
 - That a reprint is written whole or not at all, through kills, power cuts and disk failures.
+- That a page costs no more time for having a large font or form, even one that the job sends again.
 - That the file's format hasn't changed since the first version.
 - The command line, the messages and exit codes, `build`, `show` and `sample`.
 
