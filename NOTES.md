@@ -1,15 +1,7 @@
 # Notes
 
 ## Open questions
-SPEC.md leaves these open. Each has the answer that the program gives today.
-
-- **Does a document undo its definitions and settings when it ends?** No. Pages inherit "from earlier pages", so a change lasts until it's replaced, whichever document it was made in.
-- **Can two documents share a sheet?** No. Every document, at any depth, starts on a new sheet, and so does whatever follows it.
-- **Which version of a font does a form use?** The one that's current when the page begins, and not the one from when the form was defined.
-- **Does a blank back get the background form for backs?** No. Nothing is printed on it.
-- **Is `--sheets 4,050` one sheet or two?** Two, 4 and 50, since a comma always separates. But the report writes its counts as 4,050, and an operator who does the same gets the wrong sheets with no warning. Separating runs in another way would let this be refused.
-- **Is there a limit on a name's length, or on a form's number of fonts?** No, though every page pays for them. With a stock name of 1 MB, or a form with 5,000 fonts, any cut of a 50,000-page job takes about 5 seconds. A long name also widens every row of its table in the report.
-- **May a reprint be too large for memory?** No. It's held whole, at over 2 KB a sheet for the sample, which suits a jam but not restarting a run of millions.
+None. The owner has settled the seven that were here, and their answers are under "Settled rules".
 
 ## Rules that must always hold
 1. Every spoiled sheet is reprinted, once and in its original order, and no good sheet is reprinted unless rule 4 calls for it.
@@ -18,6 +10,18 @@ SPEC.md leaves these open. Each has the answer that the program gives today.
 4. An indivisible document is reprinted whole if any of its sheets was spoiled.
 5. The paper count for each tray is what the reprint will really take from it.
 6. The original job is never overwritten, and a damaged job is refused rather than reprinted wrongly.
+7. A cut by names writes the same reprint, byte for byte, as a cut by those sheets' numbers.
+8. A name that could mean two places is refused, never guessed.
+9. Discarding the spoiled sheets, pulling the listed good ones and adding the reprint leaves exactly one copy of every sheet.
+
+## Settled rules
+- A definition or a setting lasts until it's replaced, even after the document that it was made in has ended.
+- No two documents share a sheet. Every document, at any depth, starts on a new sheet, and so does whatever follows it.
+- A form uses the version of a font that's current when the page begins.
+- Nothing is printed on a blank back, not even the background form for backs.
+- In `--sheets` a comma always separates, so `4,050` is sheets 4 and 50.
+- There's no limit on a name's length, or on a form's number of fonts.
+- A reprint is held whole in memory.
 
 ## Other rules
 - An indivisible document takes along all the documents inside it, but not the one around it.
@@ -29,3 +33,9 @@ SPEC.md leaves these open. Each has the answer that the program gives today.
 - If a tray feeds more than one stock during a reprint, each stock is counted separately, and the report says before which sheet to reload it.
 - `--out` replaces a file that's already there, unless it's the command's own input.
 - `cut` and `sample` refuse an `--out` that's their own standard output, since what they print would spoil the job. Both may go to /dev/null.
+- A label or a document's name may have ` > ` in it. Only whole documents can be left off a full name, so `b` doesn't match a page labeled `a > b`. `a > b` matches both that page and a page `b` in a document `a`.
+- `--page`, `--after` and `--before` match only pages, and `--document` only documents. The argument after one of them is its name, even if it starts with a hyphen.
+- A document and one inside it are two matches, even if they have the same sheets. An ambiguous name's matches are listed in the order that they begin, so the outer one comes first.
+- An `--after` or a `--before` is lone only if it's the only one of either, so two `--after` with no `--before` are refused. Like any mistake in the command line, unequal counts are refused before the job is read.
+- If several names or pairs are at fault, only the first is reported, in the order of the report's "Named".
+- A run of good sheets to pull may cross from one indivisible document into the next. It may include the sheet that `--after` or `--before` named.
