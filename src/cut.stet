@@ -20,7 +20,12 @@ pub data Cut {
   // The reprint, and the sheets that it prints.
   records: List<Record>,
   sheets: List<Sheet>,
-} where spoiled.size == layout.sheet_count
+}
+  where spoiled.size == layout.sheet_count,
+    chosen.size == spoiled.size,
+    every index in 0..spoiled.size {
+      if spoiled[index] { chosen[index] }
+    }
 
 pub fn Cut.of(file: JobFile, spoiled_spans: [Span]) -> Cut {
   // A cut is refused only if the job is bad or doesn't have one of the sheets.

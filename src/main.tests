@@ -83,6 +83,9 @@ test "a cut reports its sheets and paper, and takes an indivisible document whol
     Indivisible documents that are reprinted whole
       Contract  sheets 2-3  replaces 1 good sheet too
 
+    Good sheets to pull
+      sheet 2  Contract 1  Contract 2
+
     Fonts and forms
       font  body        v1  29 bytes
       font  body        v2  30 bytes

@@ -11,6 +11,7 @@ pub fn text_of(cut: Cut) -> Text {
     summary(cut),
     placement(cut),
     whole_documents(cut),
+    good_sheets(cut),
     resources(cut),
     paper_needed(cut),
     reloads(cut),
@@ -29,7 +30,7 @@ fn summary(cut: Cut) -> Text {
 
 fn placement(cut: Cut) -> Text {
   var rows: List<List<Text>> = [["original", "reprint", "first page", "last page"]]
-  for run in runs.list(cut.chosen, cut.sheets) {
+  for run in runs.list(cut.chosen, cut.chosen, cut.sheets) {
     rows.push([run.original.text(), run.reprint.text(), run.first_page, run.last_page])
   }
 
@@ -43,6 +44,11 @@ fn whole_documents(cut: Cut) -> Text {
     good = counted(entry.good_sheets, "good sheet")
     [document.name, "sheets {document.sheets.text()}", "replaces {good} too"]
   }))
+}
+
+fn good_sheets(cut: Cut) -> Text {
+  section("Good sheets to pull", runs.to_pull(cut.spoiled, cut.chosen, cut.sheets)
+    .map(run => { [run.original.with_noun(), run.first_page, run.last_page] }))
 }
 
 fn resources(cut: Cut) -> Text {

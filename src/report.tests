@@ -36,11 +36,24 @@ test "runs are numbered on from each other, and an untouched document isn't list
     Indivisible documents that are reprinted whole
       Grazed  sheets 4-6  replaces 2 good sheets too
 
+    Good sheets to pull
+      sheet 4  f  g
+      sheet 6  j  j
+
     Paper
       tray 1  A4  6 sheets
 
     """
   expect text_of(cut_of(job, [true, true, false, false, true, false, false, true])) == expected
+}
+
+test "a run of good sheets goes on from one indivisible document into the next" {
+  job = records_of(
+    "load 1 A4; sides long-edge; indivisible A; {pages("a b c")}; end document;"
+      + "indivisible B; {pages("d e f")}; end document"
+  )
+  report = text_of(cut_of(job, [true, false, false, true]))
+  expect report.contains("\nGood sheets to pull\n  sheets 2-3  c  e\n\n")
 }
 
 fn pages(labels: Str) -> Text {
@@ -59,6 +72,7 @@ test "every line of a report matches the model" (seed: Int) {
   expected = expected_summary(spoiled, reprinted)
     + titled("Sheets", expected_runs(original, reprinted))
     + titled("Indivisible documents that are reprinted whole", expected_documents(job, spoiled))
+    + titled("Good sheets to pull", expected_pulls(original, reprinted, spoiled))
     + titled("Fonts and forms", expected_resources(cut.records))
     + titled("Paper", expected_paper(reprinted))
     + titled("Reloads", expected_reloads(reprinted))
@@ -106,6 +120,19 @@ fn expected_documents(job: [Record], spoiled: [Bool]) -> List<Text> {
 
 fn outermost_indivisible(job: [Record], sheet: ModelSheet) -> Int? {
   sheet.documents.first_where(at => job[at] is :begin_document(it) and it.is_indivisible)
+}
+
+fn expected_pulls(original: [ModelSheet], reprinted: [ModelSheet], spoiled: [Bool]) -> List<Text> {
+  twice = reprinted.filter(sheet => not spoiled[number_of(sheet, original) - 1])
+  var lines = List<Text>()
+  for run in original.split_where(sheet => not twice.has(sheet)) {
+    labels = run.flat_map(sheet => copy sheet.labels)
+    last_label = labels.last() else continue
+    noun = if run.size == 1 { "sheet" } else { "sheets" }
+    lines.push("{noun} {place_of(run, original)} {labels[0]} {last_label}")
+  }
+
+  lines
 }
 
 fn expected_resources(reprint: [Record]) -> List<Text> {

@@ -10,9 +10,12 @@ part proofs/runs
 // An unbroken run of the original's sheets, and the sheets of the reprint that replace it.
 pub data Run { original: Span, reprint: Span, first_page: Text, last_page: Text }
 
-// `chosen` has an entry for each sheet of the original, and `sheets` are the reprint's.
-pub fn list(chosen: [Bool], sheets: [Sheet]) -> List<Run> {
-  claim result.map(run => run.original) == Spans.of_marked(chosen).list
+// Returns the runs of the wanted sheets, which are some or all of the chosen ones. Both lists have
+// an entry for each sheet of the original, and `sheets` are the reprint's.
+pub fn list(wanted: [Bool], chosen: [Bool], sheets: [Sheet]) -> List<Run> {
+  proved require are_among(wanted, chosen)
+
+  claim result.map(run => run.original) == Spans.of_marked(wanted).list
   claim every run in result { run.is_numbered_by(chosen) and run.is_labeled_by(sheets) }
 
   // An operator who follows the report swaps each sheet for a copy of that very sheet.
@@ -29,13 +32,13 @@ pub fn list(chosen: [Bool], sheets: [Sheet]) -> List<Run> {
   }
 
   var runs = List<Run>(), done = 0
-  spans = Spans.of_marked(chosen).list
+  spans = Spans.of_marked(wanted).list
   for index, original in spans {
     invariant done == count_chosen(chosen, if index == 0 { 0 } else { spans[index - 1].last })
     invariant every run in runs { run.is_numbered_by(chosen) and run.is_labeled_by(sheets) }
 
-    spec gap = if index == 0 { 0 } else { spans[index - 1].last }
-    proof counts_stretch(chosen, gap, original.first - 1, false)
+    gap = if index == 0 { 0 } else { spans[index - 1].last }
+    done += chosen[gap..original.first - 1].count(is_chosen => is_chosen)
     proof counts_stretch(chosen, original.first - 1, original.last, true)
 
     reprint = Span { first: done + 1, last: done + (original.last - original.first) + 1 }
@@ -59,7 +62,20 @@ pub fn list(chosen: [Bool], sheets: [Sheet]) -> List<Run> {
   runs
 }
 
+// Returns the runs of good sheets that the reprint replaces.
+pub fn to_pull(spoiled: [Bool], chosen: [Bool], sheets: [Sheet]) -> List<Run> {
+  proved require are_among(spoiled, chosen)
+
+  list(List.filled_by(chosen.size, index => chosen[index] and not spoiled[index]), chosen, sheets)
+}
+
 // ## The claims' words
+
+pub spec fn are_among(marks: [Bool], chosen: [Bool]) -> Bool {
+  marks.size == chosen.size and every index, is_marked in marks {
+    if is_marked { chosen[index] }
+  }
+}
 
 spec fn Run.is_numbered_by(self, chosen: [Bool]) -> Bool {
   @original.last <= chosen.size

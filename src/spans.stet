@@ -9,6 +9,10 @@ pub fn Span.text(self) -> Text {
   if @first == @last { "{@first}" } else { "{@first}-{@last}" }
 }
 
+pub fn Span.with_noun(self) -> Text {
+  if @first == @last { "sheet {@text()}" } else { "sheets {@text()}" }
+}
+
 // The spans may overlap, and come in any order.
 pub data Spans { list: List<Span> }
 
