@@ -1,5 +1,5 @@
 import random
-import ./job { Record }
+import ./job { Document, Record }
 import ./listing
 import ./press { Output, Press }
 
@@ -51,6 +51,21 @@ pub fn random_job(seed: Int) -> List<Record> {
   }
 
   records_of(lines.join(";") + ";end document".repeat(open_documents))
+}
+
+// Returns a random job whose names often repeat, and may be empty or have some of " > " in them.
+pub fn confusing_job(seed: Int) -> List<Record> {
+  var rng = random.stream(seed, 2)
+  random_job(seed).map(record => match record {
+    :begin_page(label) => Record.begin_page(confused(edit rng, label))
+    :begin_document(it) => :begin_document(Document { ..it, name: confused(edit rng, it.name) })
+    else => copy record
+  })
+}
+
+fn confused(edit rng: random.Rng, name: Str) -> Text {
+  if rng.chance(0.3) { return name }
+  rng.choice(["a", "a", "é", "a > é", "a >", "> é", ">", ""]) else panic("there are names")
 }
 
 fn random_change(edit rng: random.Rng) -> Text {

@@ -164,3 +164,50 @@ fn latest<T: Owned>(before: [Record], find: fn(Record) -> T?) -> T? {
 
   none
 }
+
+// ## Names
+
+// A page or a document. Its path ends with its own name, and its sheets are numbered from 1.
+pub data ModelPlace { path: List<Text>, first: Int, last: Int, is_back: Bool = false }
+
+pub fn model_pages(records: [Record]) -> List<ModelPlace> {
+  var pages = List<ModelPlace>()
+  for index, sheet in model_sheets(records) {
+    for face, label in sheet.labels {
+      path = document_names(records, sheet.documents) + [label]
+      pages.push(ModelPlace { path, first: index + 1, last: index + 1, is_back: face == 1 })
+    }
+  }
+
+  pages
+}
+
+pub fn model_documents(records: [Record]) -> List<ModelPlace> {
+  sheets = model_sheets(records)
+  var documents = List<ModelPlace>()
+  for at in 0..records.size {
+    before = sheets.find_where(sheet => sheet.documents.has(at)) else continue
+    size = sheets.count(sheet => sheet.documents.has(at))
+    path = document_names(records, sheets[before].documents.filter(other => other <= at))
+    documents.push(ModelPlace { path, first: before + 1, last: before + size })
+  }
+
+  documents
+}
+
+// Returns every name that matches any of the places.
+pub fn model_names(places: [ModelPlace]) -> List<Text> {
+  places.flat_map(place => List.filled_by(place.path.size, at => place.path[at..].join(" > ")))
+}
+
+pub fn model_matches(places: [ModelPlace], name: Text) -> List<ModelPlace> {
+  all = places.filter(place => model_names([place]).has(name))
+  all.filter(place => not place.is_back or all.count(other => other.first == place.first) == 1)
+}
+
+fn document_names(records: [Record], positions: [Int]) -> List<Text> {
+  positions.map(at => {
+    :begin_document(document) = records[at] else panic("a document begins there")
+    copy document.name
+  })
+}
