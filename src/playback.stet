@@ -11,6 +11,7 @@ import ./printout {
 import ./press {
   JobError, Output, Press, Sheet, press_after, printed_by, prints_nested, refusal_is_final,
 }
+import ./search { Search }
 
 // The offset is that of the record at fault, or none if the job ends too early.
 pub data BadJob { offset: Int?, error: JobError }
@@ -73,6 +74,13 @@ pub fn survey(file: JobFile) -> Layout {
   proof if file.records() is some(job) { prints_nested(job) }
   proof layout_is_true(seen)
   layout
+}
+
+// Checks the whole job, and finds what each of these names of pages and of documents matches.
+pub fn search_for(file: JobFile, pages: [Text], documents: [Text]) -> Search {
+  var search = Search(pages, documents), seen: History = proof_only([])
+  each_output(file, edit seen, output => search.add(output))
+  search
 }
 
 // Passes on the chosen sheets, and the bounds of the documents that have any of them. Each comes

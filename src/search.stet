@@ -71,7 +71,7 @@ pub type Search {
   pages: Index,
   documents: Index,
   open: List<OpenDocument> = [],
-  sheet_count: Size = 0,
+  pub readonly sheet_count: Size = 0,
 }
 
 pub fn Search.new(pages: [Text], documents: [Text]) -> Search {
