@@ -86,7 +86,7 @@ test "a job that's damaged under a good checksum is refused, or cut as it now re
 
   file = job_file.open(contents) catch _ { return }
   cut = Cut.of(file, [Span { first: 1, last: 1 }]) catch _ { return }
-  expect report.text_of(cut).starts_with("Spoiled: 1 of")
+  expect report.text_of(cut, []).starts_with("Spoiled: 1 of")
 
   var job = List<Record>()
   file.each_record((_, record) => job.push(record))

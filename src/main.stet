@@ -10,21 +10,19 @@ import ./playback { BadJob }
 import ./preview { Preview }
 import ./report
 import ./sample
-import ./spans { Span, Spans }
+import ./selection { NameError, Request, Selection }
 
 // Cuts self-contained reprints from a print job.
 type Command =
-  | cut(job: cli.File, CutOptions)          // write a reprint of spoiled sheets, and list its paper
+  // write a reprint of spoiled sheets, and list its paper
+  | cut(job: cli.File, Request, CutOptions)
   | sample(SampleOptions)                   // invent a long job to try
   | build(listing: cli.File, BuildOptions)  // make a job from a listing that was written by hand
-  | show(job: cli.File, ShowOptions)        // print what lands on each sheet
+  | show(job: cli.File, Request)            // print what lands on each sheet
 
 data CutOptions {
-  sheets: SpoiledSheets,  // the spoiled sheets, such as 120-380,402
-  out: cli.File,          // where to write the reprint
+  out: cli.File,  // where to write the reprint
 }
-
-type SpoiledSheets = List<Spans> where it.size > 0
 
 data SampleOptions {
   out: cli.File,                 // where to write the job
@@ -38,15 +36,10 @@ data BuildOptions {
   out: cli.File,  // where to write the job
 }
 
-data ShowOptions {
-  sheets: List<Spans>,  // show only these sheets, such as 120-380,402
-}
-
 Command is cli.Cli
-CutOptions is cli.Cli { sheets as "--sheets SHEETS", out as "-o --out FILE" }
+CutOptions is cli.Cli { out as "-o --out FILE" }
 SampleOptions is cli.Cli { out as "-o --out FILE" }
 BuildOptions is cli.Cli { out as "-o --out FILE" }
-ShowOptions is cli.Cli { sheets as "--sheets SHEETS" }
 
 table Problem | exit_code: u8 {
   bad_input   | 1
@@ -66,22 +59,23 @@ fn main() -> u8 {
 }
 
 fn run(command: Command) fails Failure {
-  // A cut is given its own files, and just the sheets that any of the --sheets options name.
+  // A cut is given its own files, and the whole of its request.
   claim before cut_reprint(read, spoiled, written) {
-    command is :cut(job, options) and read == job and written == options.out and every span: Span {
-      spoiled.list.has(span) == options.sheets.any(given => given.list.has(span))
-    }
+    command is :cut(job, request, options)
+      and read == job
+      and spoiled == request
+      and written == options.out
   }
 
   match command {
-    :cut(job, options) => cut_reprint(job, Spans.joined(options.sheets), options.out)
+    :cut(job, request, options) => cut_reprint(job, request, options.out)
     :sample(options) => write_sample(options)
     :build(source, options) => build(source, options.out)
-    :show(job, options) => show(job, options.sheets)
+    :show(job, request) => show(job, request)
   }
 }
 
-fn cut_reprint(job: cli.File, spoiled: Spans, out: cli.File) {
+fn cut_reprint(job: cli.File, request: Request, out: cli.File) {
   // Nothing is saved unless, once the work is done, --out is found not to be the job.
   claim before io.save(path, _, _) {
     job_file.encode returned _
@@ -92,9 +86,11 @@ fn cut_reprint(job: cli.File, spoiled: Spans, out: cli.File) {
 
   // What's saved, and where, is the cut that was asked for, of the job that was read.
   claim before Cut.of(file, spans) {
-    spans == spoiled.list and any io.read(path, _) returned contents {
-      path == job.path() and file.records() == job_file.records_in(contents)
-    }
+    last Selection.of(file, request) returned selection
+      and spans == selection.spans
+      and any io.read(path, _) returned contents {
+        path == job.path() and file.records() == job_file.records_in(contents)
+      }
   }
 
   claim before io.save(path, contents, _) {
@@ -102,19 +98,27 @@ fn cut_reprint(job: cli.File, spoiled: Spans, out: cli.File) {
   }
 
   // The report is of that same cut, and isn't made until the reprint is safely saved.
-  claim before report.text_of(reported) {
+  claim before report.text_of(reported, _) {
     io.save returned _ and last Cut.of returned cut and cut == reported
   }
 
   claim if succeeds { io.save returned _ }
 
+  if request.is_empty() {
+    fail bad_request("--sheets, --page, --document, --after or --before is needed (see --help)")
+  }
+
   refuse_standard_output(out)
   original = stat_of(job)
-  cut = with_job(job, file => Cut.of(file, spoiled.list))
+  (cut, named) = with_job(job, file => {
+    spoiled = Selection.of(file, request)
+    (Cut.of(file, spoiled.spans), spoiled.named)
+  })
+
   reprint = job_file.encode(cut.records)
   refuse_to_overwrite(job, original, out)
   save(out, reprint)
-  print(report.text_of(cut))
+  print(report.text_of(cut, named))
 }
 
 fn write_sample(options: SampleOptions) {
@@ -142,13 +146,13 @@ fn build(source: cli.File, out: cli.File) {
   save(out, job)
 }
 
-fn show(job: cli.File, sheets: [Spans]) {
+fn show(job: cli.File, request: Request) {
   with_job(job, file => {
     layout = playback.survey(file)
-    chosen = if sheets.is_empty() {
+    chosen = if request.is_empty() {
       List.filled(layout.sheet_count, true)
     } else {
-      layout.mark(Spans.joined(sheets).list)
+      layout.mark(Selection.of(file, request).spans)
     }
 
     var preview = Preview()
@@ -161,7 +165,7 @@ fn show(job: cli.File, sheets: [Spans]) {
 // Opens a job for `work`, and words whatever goes wrong.
 fn with_job<T: Owned>(
   job: cli.File,
-  work: fn(JobFile) -> T fails FileError | BadJob | NoSuchSheet | io.Error,
+  work: fn(JobFile) -> T fails FileError | BadJob | NoSuchSheet | NameError | io.Error,
 ) -> T {
   contents = read_file(job)
   work(job_file.open(contents)) catch failure {
@@ -169,6 +173,7 @@ fn with_job<T: Owned>(
       FileError(e) => bad_input(job, e.message())
       BadJob(e) => bad_input(job, e.message())
       NoSuchSheet(e) => bad_request("{job.text()}: {e.message()}")
+      NameError(e) => bad_request("{job.text()}: {e.message()}")
       io.Error(e) => not_written(e)
     }
   }

@@ -193,7 +193,7 @@ test "a cut that's refused writes nothing, and leaves the job alone" with scenar
     expect run_command("cut letters.job --sheets 4-3 -o again.job")
       == refusal(2, "--sheets has to be sheet numbers from 1, such as 120-380,402 (see --help)")
     expect run_command("cut letters.job -o again.job")
-      == refusal(2, "--sheets is needed (see --help)")
+      == refusal(2, "--sheets, --page, --document, --after or --before is needed (see --help)")
     expect run_command("cut short.job --sheets 1 -o again.job")
       == refusal(1, "short.job: it's damaged or cut short, since its checksum is wrong")
     expect run_command("cut letters.job --sheets 1 -o nowhere/again.job")
@@ -356,5 +356,226 @@ test "a reader that goes away ends the tool with 141" with scenarios {
     process = start_command("show letters.job")
     process.close_output()
     expect process.wait_for_exit(1m) == 141
+  })
+}
+
+// ## Sheets that are found by name
+
+const vouchers: [u8] = embed "../examples/vouchers.txt"
+
+fn with_vouchers(scene: fn()) {
+  scenarios.run(main, autostart: false, () => {
+    write_file("a.txt", vouchers)
+    expect run_command("build a.txt -o a.job") == CommandResult {}
+    scene()
+  })
+}
+
+test "a jam is cut by the good pages around it, as it is by its numbers" with scenarios {
+  expected = """
+    Spoiled: 3 of 10 sheets
+    Reprint: 5 sheets, with 5 pages and 1 blank back
+
+    Named
+      after   Ann > Statement > p1  sheet 1
+      before  Ann > Vouchers > V3   sheet 5
+
+    Sheets
+      original  reprint  first page  last page
+      2-6       1-5      p3          V4
+
+    Indivisible documents that are reprinted whole
+      Vouchers  sheets 3-6  replaces 2 good sheets too
+
+    Good sheets to pull
+      sheets 5-6  V3  V4
+
+    Fonts and forms
+      font  body  v1  6 bytes
+
+    Paper
+      tray 1  A4 white       1 sheet
+      tray 2  A5 perforated  4 sheets
+
+    """
+  with_vouchers(() => {
+    expect run_command("cut a.job --after 'Ann > Statement > p1' --before V3 -o b.job")
+      == CommandResult { stdout: expected }
+    expect run_command("cut a.job --sheets 2-4 -o numbered.job").exit_code == 0
+    expect read_file_bytes("b.job") == read_file_bytes("numbered.job")
+  })
+}
+
+test "pages, documents and numbers add up, and the reprint can be cut by name too" with scenarios {
+  expected = """
+    Spoiled: 4 of 10 sheets
+    Reprint: 7 sheets, with 9 pages and 1 blank back
+
+    Named
+      page      Cy > Notice          sheet 9
+      page      Ann > Vouchers > V2  sheet 4
+      document  Bo                   sheets 7-8
+
+    Sheets
+      original  reprint  first page  last page
+      3-9       1-7      V1          Notice
+
+    Indivisible documents that are reprinted whole
+      Vouchers  sheets 3-6  replaces 3 good sheets too
+
+    Good sheets to pull
+      sheet 3     V1  V1
+      sheets 5-6  V3  V4
+
+    Fonts and forms
+      font  body  v1  6 bytes
+
+    Paper
+      tray 1  A4 white       3 sheets
+      tray 2  A5 perforated  4 sheets
+
+    """
+  expected_again = """
+    Spoiled: 2 of 7 sheets
+    Reprint: 2 sheets, with 3 pages and 1 blank back
+
+    Named
+      after  Bo > Statement > p2  sheet 5
+
+    Sheets
+      original  reprint  first page  last page
+      6-7       1-2      p3          Notice
+
+    Paper
+      tray 1  A4 white  2 sheets
+
+    """
+  with_vouchers(() => {
+    options = "--document Bo --page Notice --sheets 8 --page 'Vouchers > V2'"
+    expect run_command("cut a.job {options} -o c.job") == CommandResult { stdout: expected }
+    expect run_command("cut c.job --after p2 -o d.job") == CommandResult { stdout: expected_again }
+  })
+}
+
+test "the nth --after goes with the nth --before" with scenarios {
+  expected = """
+    Spoiled: 2 of 10 sheets
+    Reprint: 2 sheets, with 4 pages and 0 blank backs
+
+    Named
+      after   Ann > Vouchers > V4  sheet 6
+      before  Bo > Statement > p3  sheet 8
+      after   Bo > Statement > p3  sheet 8
+      before  Cy > Reply, 1-2      sheet 10
+
+    Sheets
+      original  reprint  first page  last page
+      7         1        p1          p2
+      9         2        Notice      Notice
+
+    Paper
+      tray 1  A4 white  2 sheets
+
+    """
+  with_vouchers(() => {
+    afters = "--after V4 --after 'Bo > Statement > p3'"
+    befores = "--before 'Bo > Statement > p3' --before 'Reply, 1-2'"
+    expect run_command("cut a.job {afters} {befores} -o e.job")
+      == CommandResult { stdout: expected }
+  })
+}
+
+test "show prints just the named sheets, even of an indivisible document" with scenarios {
+  expected = """
+    document Ann
+      document Statement
+        sheet 1: tray 1, A4 white, long-edge
+          front: p1
+          back: p2
+      indivisible document Vouchers
+        sheet 4: tray 2, A5 perforated, one-sided
+          front: V2
+            [body v1] Worth 5
+
+    """
+  with_vouchers(() => {
+    expect run_command("show a.job --before 'Ann > Statement > p3' --page V2")
+      == CommandResult { stdout: expected }
+  })
+}
+
+test "names that don't settle the sheets are refused, and nothing is written" with scenarios {
+  unpaired =
+    "for several jams, each --after needs a --before, and each --before an --after (see --help)"
+  between = "a.job: there are no sheets between"
+  refused = [
+    ("--page 'Ann > p1'", `a.job: the page "Ann > p1" was not found`),
+    ("--sheets 1 --after Cy", `a.job: the page "Cy" was not found`),
+    ("--document 'Cy > Bo'", `a.job: the document "Cy > Bo" was not found`),
+    (
+      "--after V4 --before 'Statement > p3'",
+      `a.job: the page "Statement > p3" is ambiguous, with 2 matches: `
+        + "sheet 2 (Ann > Statement > p3), sheet 8 (Bo > Statement > p3)",
+    ),
+    (
+      "--document Statement",
+      `a.job: the document "Statement" is ambiguous, with 2 matches: `
+        + "sheets 1-2 (Ann > Statement), sheets 7-8 (Bo > Statement)",
+    ),
+    (
+      "--after 'Bo > Statement > p1' --before 'Bo > Statement > p3'",
+      "{between} sheet 7 (Bo > Statement > p1) and sheet 8 (Bo > Statement > p3)",
+    ),
+    (
+      "--after V4 --before V1",
+      "{between} sheet 6 (Ann > Vouchers > V4) and sheet 3 (Ann > Vouchers > V1)",
+    ),
+    ("--after 'Reply, 1-2'", "{between} sheet 10 (Cy > Reply, 1-2) and the job's end"),
+    (
+      "--before 'Ann > Statement > p2'",
+      "{between} the job's start and sheet 1 (Ann > Statement > p2)",
+    ),
+    ("--page V1 --sheets 11", "a.job: there's no sheet 11, since the job has 10 sheets"),
+    ("--after V1 --after V2", unpaired),
+    ("--after V1 --before V3 --before V4", unpaired),
+  ]
+  with_vouchers(
+    () => for (options, message) in refused {
+      expect run_command("cut a.job {options} -o f.job") == refusal(2, message)
+      expect read_file_bytes("f.job") is none
+      expect run_command("show a.job {options}") == refusal(2, message)
+    }
+  )
+}
+
+test "an ambiguous name's message counts every match, and lists five" with scenarios {
+  with_vouchers(() => {
+    write_file("same.job", job_file.encode(records_of("load 1 A4" + ";page p;end page".repeat(7))))
+    listed = "sheet 1 (p), sheet 2 (p), sheet 3 (p), sheet 4 (p), sheet 5 (p), and more"
+    expect run_command("show same.job --page p")
+      == refusal(2, `same.job: the page "p" is ambiguous, with 7 matches: ` + listed)
+  })
+}
+
+test "a name may start with a hyphen, and can't send escapes to the terminal" with scenarios {
+  with_vouchers(() => {
+    listing = "load 1 A4; document a\u{1b}[2J; page -x; end page; end document"
+    write_file("odd.job", job_file.encode(records_of(listing)))
+    report = run_command("cut odd.job --page -x -o b.job").stdout
+    expect report.contains("\nNamed\n  page  a\u{fffd}[2J > -x  sheet 1\n")
+
+    message = run_command("cut odd.job --after -x -o b.job").stderr
+    expect message.contains("[2J > -x") and not message.contains("\u{1b}")
+  })
+}
+
+test "a bad job exits with 1, whether or not the names match" with scenarios {
+  options = each("--page a", "--page b", "--page missing", "--before a", "--document d")
+  with_vouchers(() => {
+    listing = "load 1 A4; page a; end page; page b; end page; page b; end page; document d"
+    write_file("open.job", job_file.encode(records_of(listing)))
+    expected = refusal(1, "open.job: at its end, a document hasn't ended")
+    expect run_command("cut open.job {options} -o b.job") == expected
+    expect run_command("show open.job {options}") == expected
   })
 }

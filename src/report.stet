@@ -5,10 +5,12 @@ import unicode
 import ./cut { Cut }
 import ./paper
 import ./runs
+import ./selection { Named }
 
-pub fn text_of(cut: Cut) -> Text {
+pub fn text_of(cut: Cut, named: [Named]) -> Text {
   sections = [
     summary(cut),
+    names(named),
     placement(cut),
     whole_documents(cut),
     good_sheets(cut),
@@ -26,6 +28,12 @@ fn summary(cut: Cut) -> Text {
   "Spoiled: {spoiled.with_commas()} of {counted(cut.layout.sheet_count, "sheet")}\n"
     + "Reprint: {counted(cut.sheets.size, "sheet")}, with {counted(pages, "page")} and "
     + "{counted(blanks, "blank back")}\n"
+}
+
+fn names(named: [Named]) -> Text {
+  section("Named", named.map(name => {
+    [name.option.name, name.place.full_name.text(), name.place.sheets.with_noun()]
+  }))
 }
 
 fn placement(cut: Cut) -> Text {

@@ -44,7 +44,7 @@ test "runs are numbered on from each other, and an untouched document isn't list
       tray 1  A4  6 sheets
 
     """
-  expect text_of(cut_of(job, [true, true, false, false, true, false, false, true])) == expected
+  expect text_of(cut_of(job, [true, true, false, false, true, false, false, true]), []) == expected
 }
 
 test "a run of good sheets goes on from one indivisible document into the next" {
@@ -52,7 +52,7 @@ test "a run of good sheets goes on from one indivisible document into the next" 
     "load 1 A4; sides long-edge; indivisible A; {pages("a b c")}; end document;"
       + "indivisible B; {pages("d e f")}; end document"
   )
-  report = text_of(cut_of(job, [true, false, false, true]))
+  report = text_of(cut_of(job, [true, false, false, true]), [])
   expect report.contains("\nGood sheets to pull\n  sheets 2-3  c  e\n\n")
 }
 
@@ -77,7 +77,7 @@ test "every line of a report matches the model" (seed: Int) {
     + titled("Paper", expected_paper(reprinted))
     + titled("Reloads", expected_reloads(reprinted))
 
-  expect text_of(cut).lines().map(line => line.words().list().join(" ")) == expected
+  expect text_of(cut, []).lines().map(line => line.words().list().join(" ")) == expected
 }
 
 fn expected_summary(spoiled: [Bool], reprinted: [ModelSheet]) -> List<Text> {
