@@ -26,6 +26,20 @@ done
 "$PROGRAM" cut reprint.job --sheets "1-$(grep -c 'sheet:' actual)" -o again.job > /dev/null
 cmp reprint.job again.job
 
+# Two hundred names give the same reprint as the numbers of the sheets that show has them on.
+"$PROGRAM" show long.job | awk '
+  $1 == "document" && $2 == "Customer" { customer = $3 }
+  $1 == "sheet" { sheet = $2 + 0; if (customer % 1000 == 0) print sheet }
+  $1 == "front:" && $2 == "Statement" && $3 % 1000 == 999 && $4 == "p1," { print sheet }
+' > numbers
+set --
+for thousand in $(seq 100); do
+  set -- "$@" --document "Customer ${thousand}000" --page "Statement $((thousand * 1000 - 1)) p1"
+done
+timeout 20 "$PROGRAM" cut long.job "$@" -o named.job > /dev/null
+"$PROGRAM" cut long.job --sheets "$(paste -sd, numbers)" -o numbered.job > /dev/null
+cmp named.job numbered.job
+
 # One sheet of a 100,000-page indivisible book, 100,000 documents deep, with a 20 MB font on every
 # page. This would take minutes if a page cost as much as its depth or its font's size.
 {
@@ -42,6 +56,14 @@ cmp reprint.job again.job
 timeout 60 "$PROGRAM" cut book.job --sheets 777 -o book-reprint.job > report
 grep -qF 'Reprint: 50,000 sheets, with 100,000 pages and 0 blank backs' report
 test "$(grep -c '^  font' report)" = 1
+
+# Nor does a name cost as much as its depth, even if every document matches it.
+timeout 60 "$PROGRAM" cut book.job --page 'Part > 777' -o named.job > /dev/null
+cmp book-reprint.job named.job
+code=0
+timeout 20 "$PROGRAM" show book.job --document Part 2> message || code=$?
+test "$code" = 2
+grep -qF 'ambiguous, with 100,000 matches: sheets 1-50000 (Book > Part), ' message
 
 # Jobs that were put together from parts often send the same font again.
 {
