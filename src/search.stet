@@ -51,18 +51,17 @@ fn index_of(names: [Text]) -> Index {
   index
 }
 
-// Returns the names in the index that match `own` inside these documents.
-fn matching(index: Index, around: [OpenDocument], own: Str) -> List<Text> {
-  if not index.has(own) { return [] }
-
-  var names: List<Text> = [own]
+// Returns the positions in the index of the names that match `own` inside these documents.
+fn matching(index: Index, around: [OpenDocument], own: Str) -> List<Int> {
+  shortest = index.position(own) else return []
+  var found: List<Int> = [shortest], name = copy own
   for _, document in reverse around {
-    longer = document.name.own + separator + names[names.size - 1]
-    if not index.has(longer) { break }
-    names.push(longer)
+    name = document.name.own + separator + name
+    position = index.position(name) else break
+    found.push(position)
   }
 
-  names
+  found
 }
 
 data OpenDocument { name: Frozen<FullName>, sheets_before: Size }
@@ -103,8 +102,8 @@ fn Search.end_document(edit self) {
   if document.sheets_before >= @sheet_count { return }
 
   sheets = Span { first: document.sheets_before + 1, last: @sheet_count }
-  for name in matching(@documents, @open, document.name.own) {
-    @documents[name].add(Place { full_name: document.name.value, sheets })
+  for at in matching(@documents, @open, document.name.own) {
+    @documents.value_at(at).add(Place { full_name: document.name.value, sheets })
   }
 }
 
@@ -112,14 +111,14 @@ fn Search.add_sheet(edit self, sheet: Sheet) {
   @sheet_count += 1
   sheets = Span { first: @sheet_count, last: @sheet_count }
   on_front = matching(@pages, @open, sheet.front.label)
-  for name in on_front {
-    @pages[name].add(Place { full_name: @full_name(sheet.front.label), sheets })
+  for at in on_front {
+    @pages.value_at(at).add(Place { full_name: @full_name(sheet.front.label), sheets })
   }
 
   back = sheet.back else return
-  for name in matching(@pages, @open, back.label) {
-    if not on_front.has(name) {
-      @pages[name].add(Place { full_name: @full_name(back.label), sheets })
+  for at in matching(@pages, @open, back.label) {
+    if not on_front.has(at) {
+      @pages.value_at(at).add(Place { full_name: @full_name(back.label), sheets })
     }
   }
 }
