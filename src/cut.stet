@@ -8,7 +8,7 @@ import ./playback { outputs_of }
 import ./press { Sheet, printed_by }
 import ./printout { is_excerpt, is_lost, sheets_in }
 import ./reprint
-import ./spans { Span }
+import ./spans { Span, covers }
 
 pub data Cut {
   layout: Layout,
@@ -57,6 +57,11 @@ pub fn Cut.of(file: JobFile, spoiled_spans: [Span]) -> Cut {
       and result.chosen == result.layout.to_reprint(result.spoiled)
   }
 
+  // The reprint depends on nothing but the job and the chosen sheets.
+  claim if succeeds {
+    result.records == reprint.records_for(playback.gather(file, result.chosen))
+  }
+
   // The report, and so the paper count, is made from the sheets that the reprint really prints.
   claim if succeeds {
     printed_by(result.records) is some(printed) and result.sheets == sheets_in(printed)
@@ -79,4 +84,21 @@ pub fn Cut.of(file: JobFile, spoiled_spans: [Span]) -> Cut {
   }
 
   Cut { layout, spoiled, chosen, records, sheets: outputs.filter_map(output => output.as_sheet()) }
+}
+
+// A reprint depends only on which sheets were spoiled, so names give the same one as numbers.
+pub proof fn same_sheets_give_same_reprint(file: JobFile, a: [Span], b: [Span]) {
+  require every sheet: Int { covers(a, sheet) == covers(b, sheet) }
+
+  claim if Cut.of(file, a) returns one and Cut.of(file, b) returns other {
+    one.spoiled == other.spoiled
+      and one.chosen == other.chosen
+      and job_file.encode(one.records) == job_file.encode(other.records)
+  }
+
+  if Cut.of(file, a) returns one and Cut.of(file, b) returns other {
+    prove one.spoiled.size == other.spoiled.size
+    prove every index in 0..one.spoiled.size { one.spoiled[index] == covers(a, index + 1) }
+    prove every index in 0..one.spoiled.size { other.spoiled[index] == covers(b, index + 1) }
+  }
 }

@@ -102,6 +102,10 @@ fn cut_reprint(job: cli.File, request: Request, out: cli.File) {
     io.save returned _ and last Cut.of returned cut and cut == reported
   }
 
+  claim before report.text_of(_, listed) {
+    last Selection.of returned selection and listed == selection.named
+  }
+
   claim if succeeds { io.save returned _ }
 
   if request.is_empty() {

@@ -78,8 +78,18 @@ pub fn survey(file: JobFile) -> Layout {
 
 // Checks the whole job, and finds what each of these names of pages and of documents matches.
 pub fn search_for(file: JobFile, pages: [Text], documents: [Text]) -> Search {
+  claim succeeds == (outputs_of(file) is not none)
+  claim if succeeds and outputs_of(file) is some(outputs) {
+    result.is_true() and result.added == outputs
+  }
+
   var search = Search(pages, documents), seen: History = proof_only([])
-  each_output(file, edit seen, output => search.add(output))
+  each_output(file, edit seen, output => {
+    invariant search.is_true() and search.added == seen
+
+    search.add(output)
+  })
+
   search
 }
 

@@ -3,7 +3,7 @@ must only panic explicitly
 
 import ./press { Sheet }
 import ./printout { picked, picks_one_more }
-import ./spans { Span, Spans }
+import ./spans { Span, Spans, are_apart }
 
 part proofs/runs
 
@@ -65,6 +65,16 @@ pub fn list(wanted: [Bool], chosen: [Bool], sheets: [Sheet]) -> List<Run> {
 // Returns the runs of good sheets that the reprint replaces.
 pub fn to_pull(spoiled: [Bool], chosen: [Bool], sheets: [Sheet]) -> List<Run> {
   proved require are_among(spoiled, chosen)
+
+  // Discarding the spoiled sheets, pulling these and adding the reprint leaves one of every sheet.
+  claim every index in 0..chosen.size {
+    pulled = result.count(run => run.original.first <= index + 1 <= run.original.last)
+    (if spoiled[index] { 0 } else { 1 }) - pulled + (if chosen[index] { 1 } else { 0 }) == 1
+  }
+
+  // The runs are as long as they can be, are in order, and can be found by their labels.
+  claim are_apart(result.map(run => run.original))
+  claim every run in result { run.is_numbered_by(chosen) and run.is_labeled_by(sheets) }
 
   list(List.filled_by(chosen.size, index => chosen[index] and not spoiled[index]), chosen, sheets)
 }

@@ -3,9 +3,12 @@ must only panic explicitly
 
 import cli { AnyText }
 import ./job_file { JobFile }
-import ./playback
+import ./names { places_called }
+import ./playback { outputs_of }
+import ./press { Output }
+import ./printout { sheets_in }
 import ./search { Kind, Matches, Place, Search }
-import ./spans { Span, Spans }
+import ./spans { Span, Spans, covers }
 
 pub data Request {
   sheets: List<Spans> = [],       // sheet numbers, such as 120-380,402
@@ -67,6 +70,17 @@ fn described(place: Place) -> Text { "{place.sheets.with_noun()} ({place.full_na
 pub data Selection { spans: List<Span>, named: List<Named> = [] }
 
 pub fn Selection.of(file: JobFile, request: Request) -> Selection {
+  // A request is refused just if a name doesn't mean exactly one place, or a jam has no sheets.
+  claim if outputs_of(file) is some(job) { succeeds == request.is_clear_in(job) }
+
+  // Just the sheets that any of the options ask for are selected.
+  claim if succeeds and outputs_of(file) is some(job) {
+    every sheet: Int { covers(result.spans, sheet) == request.asks_for(job, sheet) }
+  }
+
+  // A bad job is never blamed on a name.
+  claim if outputs_of(file) is none { never fails NameError }
+
   var selection = Selection { spans: Spans.joined(request.sheets).list }
   if not request.has_names() { return selection }
 
@@ -74,16 +88,34 @@ pub fn Selection.of(file: JobFile, request: Request) -> Selection {
   documents = request.documents.map(name => name.text())
   search = playback.search_for(file, pages, documents)
 
+  spec job = search.added
   for jam in 0..max(request.after.size, request.before.size) {
-    selection.add_between(search, request.after.get(jam), request.before.get(jam))
+    invariant every earlier in 0..jam { request.is_clear_jam(job, earlier) }
+    invariant every sheet: Int {
+      covers(selection.spans, sheet)
+        == (request.numbers(sheet)
+          or any earlier in 0..jam { request.is_in_jam(job, earlier, sheet) })
+    }
+
+    selection.add_between(search, request, jam)
   }
 
-  for name in request.pages { selection.add_whole(search, :page, name) }
-  for name in request.documents { selection.add_whole(search, :document, name) }
+  selection.add_whole(search, :page, request.pages)
+  selection.add_whole(search, :document, request.documents)
   selection
 }
 
-fn Selection.add_between(edit self, search: Search, after: AnyText?, before: AnyText?) {
+fn Selection.add_between(edit self, search: Search, request: Request, jam: Int) {
+  proved require search.is_true()
+  claim succeeds == request.is_clear_jam(search.added, jam)
+  claim if succeeds {
+    every sheet: Int {
+      covers(@spans, sheet)
+        == (covers(old @spans, sheet) or request.is_in_jam(search.added, jam, sheet))
+    }
+  }
+
+  (after, before) = (request.after.get(jam), request.before.get(jam))
   start = if after is some(name) { @look_up(search, :after, name) } else { none }
   end = if before is some(name) { @look_up(search, :before, name) } else { none }
   skipped = if start is some(place) { place.sheets.last } else { 0 }
@@ -92,15 +124,89 @@ fn Selection.add_between(edit self, search: Search, after: AnyText?, before: Any
   @spans.push(Span { first: skipped + 1, last })
 }
 
-fn Selection.add_whole(edit self, search: Search, option: NameOption, name: AnyText) {
-  place = @look_up(search, option, name)
-  @spans.push(place.sheets)
+fn Selection.add_whole(edit self, search: Search, option: NameOption, names: [AnyText]) {
+  proved require search.is_true()
+  claim succeeds == are_unique(search.added, option.kind, names)
+  claim if succeeds {
+    every sheet: Int {
+      covers(@spans, sheet)
+        == (covers(old @spans, sheet) or is_named(search.added, option.kind, names, sheet))
+    }
+  }
+
+  for done, name in names {
+    invariant are_unique(search.added, option.kind, names[..done])
+    invariant every sheet: Int {
+      covers(@spans, sheet)
+        == (covers(old @spans, sheet) or is_named(search.added, option.kind, names[..done], sheet))
+    }
+
+    place = @look_up(search, option, name)
+    @spans.push(place.sheets)
+  }
 }
 
 fn Selection.look_up(edit self, search: Search, option: NameOption, name: AnyText) -> Place {
+  proved require search.is_true()
+  claim @spans == old @spans
+  claim match only_place(search.added, option.kind, name) {
+    some((first, last)) => succeeds and result.sheets.first == first and result.sheets.last == last
+    none => fails
+  }
+
   matches = search.matches(option.kind, name.text())
   place = matches.listed.first() else fail NameError.not_found(option.kind, name.text())
   if matches.count > 1 { fail NameError.ambiguous(option.kind, name.text(), matches) }
   @named.push(Named { option, place })
   place
+}
+
+// ## The claims' words
+
+spec fn Request.is_clear_in(self, job: [Output]) -> Bool {
+  are_unique(job, :page, @pages)
+    and are_unique(job, :document, @documents)
+    and every jam in 0..max(@after.size, @before.size) { @is_clear_jam(job, jam) }
+}
+
+spec fn Request.asks_for(self, job: [Output], sheet: Int) -> Bool {
+  @numbers(sheet)
+    or is_named(job, :page, @pages, sheet)
+    or is_named(job, :document, @documents, sheet)
+    or any jam in 0..max(@after.size, @before.size) { @is_in_jam(job, jam, sheet) }
+}
+
+spec fn Request.numbers(self, sheet: Int) -> Bool {
+  any given in @sheets { covers(given.list, sheet) }
+}
+
+spec fn Request.is_clear_jam(self, job: [Output], jam: Int) -> Bool {
+  @around_jam(job, jam) is some((start, end)) and start + 1 < end
+}
+
+spec fn Request.is_in_jam(self, job: [Output], jam: Int, sheet: Int) -> Bool {
+  @around_jam(job, jam) is some((start, end)) and start < sheet < end
+}
+
+// The sheets on each side of a jam. One that wasn't named is just outside the job.
+spec fn Request.around_jam(self, job: [Output], jam: Int) -> (Int, Int)? {
+  start = if @after.get(jam) is some(name) { (try only_place(job, :page, name)).1 } else { 0 }
+  name = @before.get(jam) else return (start, sheets_in(job).size + 1)
+  (start, (try only_place(job, :page, name)).0)
+}
+
+spec fn are_unique(job: [Output], kind: Kind, names: [AnyText]) -> Bool {
+  every name in names { only_place(job, kind, name) is not none }
+}
+
+spec fn is_named(job: [Output], kind: Kind, names: [AnyText], sheet: Int) -> Bool {
+  any name in names {
+    only_place(job, kind, name) is some((first, last)) and first <= sheet <= last
+  }
+}
+
+// A name that matches no place, or could mean two, has none.
+spec fn only_place(job: [Output], kind: Kind, name: AnyText) -> (Int, Int)? {
+  places = places_called(job, kind, name.text().bytes)
+  if places.size == 1 { places[0] } else { none }
 }

@@ -75,8 +75,12 @@ pub fn Spans.of_marked(marks: [Bool]) -> Spans {
 }
 
 // They're in order, with a gap between each two.
-spec fn are_apart(spans: [Span]) -> Bool {
+pub spec fn are_apart(spans: [Span]) -> Bool {
   every later in 0..spans.size {
     every earlier in 0..later { spans[earlier].last + 1 < spans[later].first }
   }
+}
+
+pub spec fn covers(spans: [Span], sheet: Int) -> Bool {
+  any span in spans { span.first <= sheet <= span.last }
 }
