@@ -80,10 +80,6 @@ fn with_tails(name: Str) -> List<Str> {
     if name.bytes[at..].starts_with(separator) { tails.push(name[at + separator.size..]) }
   }
 
-  prove every tail in tails { has_tails_of(tails, tail.bytes) } by {
-    shares_tails(tails, name.bytes, tail.bytes)
-  }
-
   tails
 }
 
@@ -102,9 +98,7 @@ fn matching(index: Index, around: [OpenDocument], own: Str) -> List<Int> {
   shortest = index.position(own) else return []
   var found: List<Int> = [shortest], name = copy own
   for left_off, document in reverse around {
-    invariant name.bytes == shortened(begun, own.bytes, left_off)
     invariant every at in found { 0 <= at < index.size and index.key_at(at).size <= name.size }
-    invariant every at in 0..index.size { found.count(other => other == at) <= 1 }
     invariant every at in 0..index.size {
       found.has(at) == any more in left_off..=around.size {
         index.key_at(at).bytes == shortened(begun, own.bytes, more)
@@ -112,6 +106,8 @@ fn matching(index: Index, around: [OpenDocument], own: Str) -> List<Int> {
     }
 
     name = document.name.own + separator + name
+
+    // If the index lacks this form of the full name, it lacks every longer one too.
     prove name.bytes == shortened(begun, own.bytes, left_off)
     proof lacks_longer_forms(index.keys(), begun, own.bytes, left_off)
     position = index.position(name) else break

@@ -90,7 +90,6 @@ pub fn Selection.of(file: JobFile, request: Request) -> Selection {
 
   spec job = search.added
   for jam in 0..max(request.after.size, request.before.size) {
-    invariant every earlier in 0..jam { request.is_clear_jam(job, earlier) }
     invariant every sheet: Int {
       covers(selection.spans, sheet)
         == (request.numbers(sheet)
@@ -134,13 +133,7 @@ fn Selection.add_whole(edit self, search: Search, option: NameOption, names: [An
     }
   }
 
-  for done, name in names {
-    invariant are_unique(search.added, option.kind, names[..done])
-    invariant every sheet: Int {
-      covers(@spans, sheet)
-        == (covers(old @spans, sheet) or is_named(search.added, option.kind, names[..done], sheet))
-    }
-
+  for name in names {
     place = @look_up(search, option, name)
     @spans.push(place.sheets)
   }

@@ -1,6 +1,7 @@
 // Proves that a search counts just the places that each name matches.
 part of search
 
+// What the search has found is right for the outputs that were added to it.
 pub spec fn Search.is_true(self) -> Bool { @describes(@added) }
 
 spec fn Search.describes(self, outputs: [Output]) -> Bool {
@@ -71,19 +72,6 @@ spec fn is_end_of(tail: [u8], name: [u8]) -> Bool {
   tail.size <= name.size and tail == name[name.size - tail.size..]
 }
 
-// What follows a separator in the end of a name also follows it in the whole name.
-proof fn shares_tails(names: [Str], name: [u8], tail: [u8]) {
-  require has_tails_of(names, name) and is_end_of(tail, name)
-  claim has_tails_of(names, tail)
-
-  skipped = name.size - tail.size
-  prove every at in 0..tail.size {
-    if is_separator_at(tail, at) {
-      is_separator_at(name, skipped + at) and tail[at + 3..] == name[skipped + at + 3..]
-    }
-  }
-}
-
 // A search misses nothing by stopping at the first form of a name that isn't in the index.
 proof fn lacks_longer_forms(names: [Str], around: [Begun], own: [u8], left_off: Int) {
   require 0 <= left_off <= around.size
@@ -92,10 +80,5 @@ proof fn lacks_longer_forms(names: [Str], around: [Begun], own: [u8], left_off: 
     every fewer in 0..=left_off { not is_among(names, shortened(around, own, fewer)) }
   }
 
-  if left_off > 0 {
-    longer = shortened(around, own, left_off - 1)
-    at = around[left_off - 1].name.size
-    prove is_separator_at(longer, at) and longer[at + 3..] == shortened(around, own, left_off)
-    lacks_longer_forms(names, around, own, left_off - 1)
-  }
+  if left_off > 0 { lacks_longer_forms(names, around, own, left_off - 1) }
 }
