@@ -107,6 +107,7 @@ fn cut_reprint(job: cli.File, request: Request, out: cli.File) {
   }
 
   claim if succeeds { io.save returned _ }
+  claim if request.is_empty() { io.save never called }
 
   if request.is_empty() {
     fail bad_request("--sheets, --page, --document, --after or --before is needed (see --help)")
