@@ -10,14 +10,23 @@ A jam has spoiled some sheets in the middle of a long print run. `recut` cuts a 
 
 | Command | What it does |
 |-|-|
-| `cut JOB --sheets SHEETS -o FILE` | Writes the reprint, and prints a report of its pages, resources and paper |
-| `show JOB [--sheets SHEETS]` | Prints what lands on each sheet, with the version of each font and form |
+| `cut JOB WHICH… -o FILE` | Writes the reprint, and prints a report of its pages, resources and paper |
+| `show JOB [WHICH…]` | Prints what lands on each sheet, with the version of each font and form |
 | `sample -o FILE [--customers N] [--seed N]` | Invents a bank's mailing, of about three sheets for each customer |
 | `build LISTING -o FILE` | Makes a job from a listing that you write |
 
-Sheets are numbered from 1, in the order that they leave the press. A comma separates sheets, so write 4050 and not 4,050. `--sheets` may be given more than once, and each adds to the others. The exit code is 1 for a bad job or listing, 2 for a bad request or a file that can't be read, and 3 if the output can't be written.
+These options say which sheets. They may be repeated and mixed, and they add up. `cut` needs at least one.
 
-The job's file is held in memory. Cutting 400 sheets from a 750 MB job of 3.3 million took 2.3 seconds and 760 MB. Reprinting nearly all of that job took 10 seconds and 7.7 GB.
+| Option | Its sheets |
+|-|-|
+| `--sheets SHEETS` | Those with these numbers, such as `120-380,402` |
+| `--page NAME` | The one with that page, on either face |
+| `--document NAME` | All of that document's, including its inner documents' |
+| `--after NAME --before NAME` | Those strictly between the sheets with these two pages. A lone `--after` runs to the job's end, and a lone `--before` from its start. For several jams, the nth `--after` goes with the nth `--before` |
+
+Sheets are numbered from 1, in the order that they leave the press. A comma separates sheets, so write 4050 and not 4,050. The exit code is 1 for a bad job or listing, 2 for a bad request or a file that can't be read, and 3 if the output can't be written.
+
+The job's file is held in memory. Cutting 400 sheets from a 750 MB job of 3.3 million took 2.3 seconds and 760 MB. By names it took 3.6 seconds and the same memory, even with 200 of them. Reprinting nearly all of that job took 10 seconds and 7.7 GB.
 
 ## An example
 
@@ -49,6 +58,44 @@ Paper
   tray 2  A4 cream  2 sheets
 ```
 
+## A jam cut by names
+Take the last good sheet before the jam and the first good one after it, and give a page from each.
+
+    ./recut build examples/vouchers.txt -o vouchers.job
+    ./recut cut vouchers.job --after 'Ann > Statement > p1' --before V3 -o again.job
+
+```text
+Spoiled: 3 of 10 sheets
+Reprint: 5 sheets, with 5 pages and 1 blank back
+
+Named
+  after   Ann > Statement > p1  sheet 1
+  before  Ann > Vouchers > V3   sheet 5
+
+Sheets
+  original  reprint  first page  last page
+  2-6       1-5      p3          V4
+
+Indivisible documents that are reprinted whole
+  Vouchers  sheets 3-6  replaces 2 good sheets too
+
+Good sheets to pull
+  sheets 5-6  V3  V4
+
+Fonts and forms
+  font  body  v1  6 bytes
+
+Paper
+  tray 1  A4 white       1 sheet
+  tray 2  A5 perforated  4 sheets
+```
+
+Discard the spoiled sheets, pull the good ones that are listed, and add the reprint. That leaves one copy of every sheet.
+
+A full name is the names of the enclosing documents, outermost first, and then the page's label or the document's own name, joined by ` > `. Quote it, or the shell will take `>` for a redirection. Outermost documents may be left off, but the rest has to be exact: `V3` and `Vouchers > V3` will do, and `Ann > V3` and `v3` won't. Documents without sheets are ignored.
+
+A name is refused if it matches nothing, pages on several sheets or several documents. Here `Statement > p1` could be Ann's or Bo's, and the message lists up to five such matches. An `--after` or `--before` that leaves no sheets is refused too.
+
 ## Jobs
 A job is a run of records, and a listing has a line for each. Indentation, blank lines and lines that start with `#` are ignored.
 
@@ -72,26 +119,30 @@ A page goes on the back of the page before it if that's a two-sided front with t
 The binary file is `PJOB`, the byte 1, each `Record` of src/job.stet in Stet's binary encoding, and a big-endian CRC-32 of all that. A reprint is a job like any other, so it can be cut again after a second jam.
 
 ## What's proved, and what's tested
-The proofs take the simulated press of src/press.stet as the meaning of a job, and the decoder of Stet's `bytes` as the meaning of a record. They cover every run that doesn't panic or run out of memory. The main claims are on `Cut.of` in src/cut.stet, and src/printout.stet defines their words.
+The proofs take the simulated press of src/press.stet as the meaning of a job, and the decoder of Stet's `bytes` as the meaning of a record. They cover every run that doesn't panic or run out of memory. The main claims are on `Cut.of` in src/cut.stet and `Selection.of` in src/selection.stet. src/printout.stet and src/names.stet define their words.
 
 Proved:
-- **The right sheets are chosen.** They're exactly the spoiled ones, and those that share an indivisible document of the job, at any depth, with a spoiled one. No `--sheets` option is left out of a cut, though reading their numbers is only tested.
+- **The right sheets are chosen.** They're exactly the spoiled ones, and those that share an indivisible document of the job, at any depth, with a spoiled one. The spoiled ones are just those that any of the five options ask for, though reading the command line is only tested.
+- **A name is never guessed.** In a good job, names are refused just if one matches no place or more than one, or an `--after` or `--before` leaves no sheets.
+- **Names and numbers give the same reprint.** Any two cuts of the same spoiled sheets of a job give the same bytes.
 - **The reprint is the original's chosen sheets, and stands alone.** Given only the reprint, a fresh press puts out each of them once, in order, and no others. Each has the same tray, stock and sides, the same front and back or blank, and the same contents of every font and form. The documents around it have the same names and kinds, and none is split, merged with a neighbor or left empty.
-- **A job is cut unless it's bad or lacks one of the sheets.** It's bad if its header or checksum is wrong, a record can't be read, or the press refuses it anywhere. That damage does change the checksum is only tested, by cutting a file short and flipping each bit.
+- **Once its names are accepted, a job is cut unless it's bad or lacks one of the sheets.** It's bad if its header or checksum is wrong, a record can't be read, or the press refuses it anywhere. That damage does change the checksum is only tested, by cutting a file short and flipping each bit.
 - **`cut` saves that reprint, and spares the job.** What it saves to `--out` reads back as the reprint of the file that it read, and it saves only if it finds, once the reprint is ready, that `--out` isn't that file. `build` spares its listing in the same way. Recognizing a link to the job, or a job that was moved to `--out` during the cut, is only tested. A link or a move that comes between that check and the end of the save isn't noticed.
 - **The report's runs are right.** They cover just the chosen sheets, each run of the reprint is a copy of the original's run beside it, and the labels are those of its first and last pages.
 - **So are its indivisible documents.** Each is one of the job's, with its true name, sheets and count of good sheets, and is reprinted whole. One that has both spoiled and good sheets is listed, or lies within one that is.
+- **So are its good sheets to pull.** Discarding the spoiled sheets, pulling those and adding the reprint leaves exactly one copy of every sheet. The runs are in order and as long as they can be, with the labels of their first and last pages.
 - **So are its paper count and reloads.** They're worked out from the sheets that the reprint prints. There's a count for each tray and stock, and a reload just where a tray's stock changes.
 
-The last three stop at the functions that work out the figures. Passing the cut to those, and putting their answers into words, are only tested.
+The last four stop at the functions that work out the figures. Passing the cut to those, and putting their answers into words, are only tested.
 
 Only tested:
 - That the simulated press follows the rules under "Jobs". Whole cuts of random jobs are compared with a separate, slow model, and so is which jobs are refused when a record is lost or moved.
-- The report's text, with its summary and its list of fonts and forms. Every line is compared with a model's, on random jobs.
+- The report's text, with its summary and its list of fonts and forms. Every line is compared with a model's on random jobs, except for "Named", which has examples.
+- The full names that the report and the messages give, and which five matches an ambiguous name lists. They're compared with a model's, on random jobs with confusing names.
 - That a reprint has no font, form or setting that it could do without.
 - That a reprint is written whole or not at all, through kills, power cuts and disk failures.
 - That a page costs no more time for having a large font or form, even one that the job sends again.
 - That the file's format hasn't changed since the first version.
 - The command line, the messages and exit codes, `build`, `show` and `sample`.
 
-Checked on every cut, by a panic that no test has reached: each record takes at least a byte, the job's two passes agree on the number of sheets, and the gathered documents begin and end in pairs.
+Checked on every cut, by a panic that no test has reached: each record takes at least a byte, the passes that count and gather the sheets agree on their number, each name was searched for, and documents begin and end in pairs.
