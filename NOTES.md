@@ -1,7 +1,7 @@
 # Notes
 
 ## Open questions
-None. The owner has settled the seven that were here, and their answers are under "Settled rules".
+- Should `--except` be able to break up an indivisible document? Its ticket leaves excepted sheets out of the reprint, but rule 4 and SPEC.md reprint such a document whole if any of its sheets was spoiled. Where the two clash, rule 4 wins. The excepted sheet counts as good, but it's reprinted, is in the paper count and is listed under "Good sheets to pull". If all of a document's sheets that were asked for are excepted, none of it is reprinted.
 
 ## Rules that must always hold
 1. Every spoiled sheet is reprinted, once and in its original order, and no good sheet is reprinted unless rule 4 calls for it.
@@ -13,6 +13,8 @@ None. The owner has settled the seven that were here, and their answers are unde
 7. A cut by names writes the same reprint, byte for byte, as a cut by those sheets' numbers.
 8. A name that could mean two places is refused, never guessed.
 9. Discarding the spoiled sheets, pulling the listed good ones and adding the reprint leaves exactly one copy of every sheet.
+10. A sheet given to `--except` never counts as spoiled.
+11. Every other sheet that was asked for is still reprinted.
 
 ## Settled rules
 - A definition or a setting lasts until it's replaced, even after the document that it was made in has ended.
@@ -39,3 +41,5 @@ None. The owner has settled the seven that were here, and their answers are unde
 - An `--after` or a `--before` is lone only if it's the only one of either, so two `--after` with no `--before` are refused. Like any mistake in the command line, unequal counts are refused before the job is read.
 - If several names or pairs are at fault, only the first is reported, in the order of the report's "Named".
 - A run of good sheets to pull may cross from one indivisible document into the next. It may include the sheet that `--after` or `--before` named.
+- A bad job is reported first, then a name at fault, a sheet past the end in `--sheets`, one in `--except`, and last that no sheets are left. A `cut` with `--except` alone is refused before the job is read.
+- `--except` may take away all the sheets of one name or one jam, if another option leaves some. It doesn't settle an ambiguous name, even if it takes away all the matches but one.
