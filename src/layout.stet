@@ -89,6 +89,22 @@ pub fn Layout.mark(self, spans: [Span]) -> List<Bool> {
   marks
 }
 
+pub data NoSheetsLeft {}
+
+// Unmarks the excepted sheets. They have to be in the job, even if they weren't marked.
+pub fn Layout.leave_out(self, take marks: List<Bool>, excepted: [Span]) -> List<Bool> {
+  require marks.size == @sheet_count
+
+  if excepted.is_empty() { return marks }
+
+  for index, is_excepted in @mark(excepted) {
+    if is_excepted { marks[index] = false }
+  }
+
+  if not marks.has(true) { fail NoSheetsLeft {} }
+  marks
+}
+
 // Given whether each sheet was spoiled, returns whether it has to be reprinted.
 pub fn Layout.to_reprint(self, spoiled: [Bool]) -> List<Bool> {
   require spoiled.size == @sheet_count

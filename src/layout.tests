@@ -15,10 +15,13 @@ fn layout_of(shape: Str) -> Layout {
   layout
 }
 
+fn spans_of(text: Str) -> List<Span> {
+  (Spans.read(text) else panic("a test's spans are valid")).list
+}
+
 fn reprinted(shape: Str, spoiled: Str) -> Text {
   layout = layout_of(shape)
-  spans = Spans.read(spoiled) else panic("a test's spans are valid")
-  "{Spans.of_marked(layout.to_reprint(layout.mark(spans.list)))}"
+  "{Spans.of_marked(layout.to_reprint(layout.mark(spans_of(spoiled))))}"
 }
 
 test reprinted {
@@ -40,4 +43,23 @@ test reprinted {
 test "a sheet past the end is refused" {
   expect reprinted("...", "2-4") fails NoSuchSheet { sheet: 4, sheet_count: 3 }
   expect reprinted("", "1") fails NoSuchSheet { sheet: 1, sheet_count: 0 }
+}
+
+fn left_of_five(asked: Str, excepted: Str) -> Text {
+  layout = layout_of(".....")
+  "{Spans.of_marked(layout.leave_out(layout.mark(spans_of(asked)), spans_of(excepted)))}"
+}
+
+test left_of_five {
+  "1-5", "3"         => "1-2,4-5"
+  "1-5", "5,1"       => "2-4"
+  "1-5", "3-4,2-3,3" => "1,5"
+  "1-3,2-4,3", "3"   => "1-2,4"
+  "2-4", "3-5"       => "2"
+  "2-3", "1,5"       => "2-3"
+}
+
+test "leaving out every marked sheet is refused, but a sheet past the end comes first" {
+  expect left_of_five("2-3", each("2-3", "3,2", "1-5")) fails NoSheetsLeft {}
+  expect left_of_five("2-3", each("6", "1-6")) fails NoSuchSheet { sheet: 6, sheet_count: 5 }
 }
