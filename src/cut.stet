@@ -27,11 +27,15 @@ pub data Cut {
       if spoiled[index] { chosen[index] }
     }
 
-pub fn Cut.of(file: JobFile, spoiled_spans: [Span]) -> Cut {
-  // A cut is refused only if the job is bad or doesn't have one of the sheets.
+pub fn Cut.of(file: JobFile, asked: [Span], excepted: [Span] = []) -> Cut {
+  // A cut is refused only if the job is bad or lacks one of the sheets, or all of them are
+  // excepted.
   claim succeeds
     == (outputs_of(file) is some(original)
-      and every span in spoiled_spans { span.last <= sheets_in(original).size })
+      and every span in asked { span.last <= sheets_in(original).size }
+      and every span in excepted { span.last <= sheets_in(original).size }
+      and (excepted.is_empty()
+        or any index in 0..sheets_in(original).size { is_left(asked, excepted, index + 1) }))
 
   // On a fresh press, the reprint gives the original's chosen sheets, each once and in order. A
   // sheet is its paper, its front and its back or blank, with the whole of every font and form.
@@ -53,7 +57,7 @@ pub fn Cut.of(file: JobFile, spoiled_spans: [Span]) -> Cut {
 
   // The sheets are chosen by the layout's rules, from the spans that were asked for.
   claim if succeeds {
-    result.spoiled == result.layout.mark(spoiled_spans)
+    result.spoiled == result.layout.leave_out(result.layout.mark(asked), excepted)
       and result.chosen == result.layout.to_reprint(result.spoiled)
   }
 
@@ -68,7 +72,7 @@ pub fn Cut.of(file: JobFile, spoiled_spans: [Span]) -> Cut {
   }
 
   layout = playback.survey(file)
-  spoiled = layout.mark(spoiled_spans)
+  spoiled = layout.leave_out(layout.mark(asked), excepted)
   chosen = layout.to_reprint(spoiled)
   proof if outputs_of(file) is some(original) {
     prove every index in 0..chosen.size {
@@ -84,6 +88,10 @@ pub fn Cut.of(file: JobFile, spoiled_spans: [Span]) -> Cut {
   }
 
   Cut { layout, spoiled, chosen, records, sheets: outputs.filter_map(output => output.as_sheet()) }
+}
+
+spec fn is_left(asked: [Span], excepted: [Span], sheet: Int) -> Bool {
+  covers(asked, sheet) and not covers(excepted, sheet)
 }
 
 // A reprint depends only on which sheets were spoiled, so names give the same one as numbers.

@@ -4,7 +4,7 @@ import io
 import system
 import ./cut { Cut }
 import ./job_file { FileError, JobFile }
-import ./layout { NoSuchSheet }
+import ./layout { NoSheetsLeft, NoSuchSheet }
 import ./listing
 import ./playback { BadJob }
 import ./preview { Preview }
@@ -85,9 +85,10 @@ fn cut_reprint(job: cli.File, request: Request, out: cli.File) {
   claim never uses files except [files.read, io.save]
 
   // What's saved, and where, is the cut that was asked for, of the job that was read.
-  claim before Cut.of(file, spans) {
+  claim before Cut.of(file, spans, excepted) {
     last Selection.of(file, request) returned selection
       and spans == selection.spans
+      and excepted == selection.excepted
       and any io.read(path, _) returned contents {
         path == job.path() and file.records() == job_file.records_in(contents)
       }
@@ -116,8 +117,8 @@ fn cut_reprint(job: cli.File, request: Request, out: cli.File) {
   refuse_standard_output(out)
   original = stat_of(job)
   (cut, named) = with_job(job, file => {
-    spoiled = Selection.of(file, request)
-    (Cut.of(file, spoiled.spans), spoiled.named)
+    selected = Selection.of(file, request)
+    (Cut.of(file, selected.spans, selected.excepted), selected.named)
   })
 
   reprint = job_file.encode(cut.records)
@@ -154,12 +155,14 @@ fn build(source: cli.File, out: cli.File) {
 fn show(job: cli.File, request: Request) {
   with_job(job, file => {
     layout = playback.survey(file)
-    chosen = if request.is_empty() {
+    selected = Selection.of(file, request)
+    asked = if request.is_empty() {
       List.filled(layout.sheet_count, true)
     } else {
-      layout.mark(Selection.of(file, request).spans)
+      layout.mark(selected.spans)
     }
 
+    chosen = layout.leave_out(asked, selected.excepted)
     var preview = Preview()
     io.with_stdout(add => playback.each_chosen(file, chosen, (sheet_number, output) => {
       add(preview.text_of(output, sheet_number))
@@ -170,7 +173,9 @@ fn show(job: cli.File, request: Request) {
 // Opens a job for `work`, and words whatever goes wrong.
 fn with_job<T: Owned>(
   job: cli.File,
-  work: fn(JobFile) -> T fails FileError | BadJob | NoSuchSheet | NameError | io.Error,
+  work: fn(
+    JobFile,
+  ) -> T fails FileError | BadJob | NoSuchSheet | NoSheetsLeft | NameError | io.Error,
 ) -> T {
   contents = read_file(job)
   work(job_file.open(contents)) catch failure {
@@ -178,6 +183,7 @@ fn with_job<T: Owned>(
       FileError(e) => bad_input(job, e.message())
       BadJob(e) => bad_input(job, e.message())
       NoSuchSheet(e) => bad_request("{job.text()}: {e.message()}")
+      NoSheetsLeft(_) => bad_request("{job.text()}: there are no sheets left after --except")
       NameError(e) => bad_request("{job.text()}: {e.message()}")
       io.Error(e) => not_written(e)
     }

@@ -579,3 +579,199 @@ test "a bad job exits with 1, whether or not the names match" with scenarios {
     expect run_command("show open.job {options}") == expected
   })
 }
+
+// ## Sheets that are left out
+
+test "an excepted sheet isn't spoiled, reprinted or counted as paper" with scenarios {
+  expected = """
+    Spoiled: 3 of 10 sheets
+    Reprint: 3 sheets, with 5 pages and 1 blank back
+
+    Named
+      after  Ann > Vouchers > V4  sheet 6
+
+    Sheets
+      original  reprint  first page  last page
+      7         1        p1          p2
+      9-10      2-3      Notice      Reply, 1-2
+
+    Paper
+      tray 1  A4 white  3 sheets
+
+    """
+  shown = """
+    document Bo
+      document Statement
+        sheet 1: tray 1, A4 white, long-edge
+          front: p1
+          back: p2
+    document Cy
+      sheet 2: tray 1, A4 white, long-edge
+        front: Notice
+        back: Notice
+      sheet 3: tray 1, A4 white, long-edge
+        front: Reply, 1-2
+        back is blank
+
+    """
+  with_vouchers(() => {
+    expect run_command("cut a.job --after V4 --except 8 -o b.job")
+      == CommandResult { stdout: expected }
+    expect run_command("show b.job") == CommandResult { stdout: shown }
+  })
+}
+
+test "--except may be repeated and come anywhere, and a name keeps its own sheets" with scenarios {
+  expected = """
+    Spoiled: 6 of 10 sheets
+    Reprint: 6 sheets, with 7 pages and 1 blank back
+
+    Named
+      document  Ann  sheets 1-6
+
+    Sheets
+      original  reprint  first page  last page
+      1         1        p1          p2
+      3-6       2-5      V1          V4
+      8         6        p3          p3
+
+    Fonts and forms
+      font  body  v1  6 bytes
+
+    Paper
+      tray 1  A4 white       2 sheets
+      tray 2  A5 perforated  4 sheets
+
+    """
+  with_vouchers(() => {
+    expect run_command("cut a.job --except 2,9 --document Ann --sheets 7-8 --except 7 -o c.job")
+      == CommandResult { stdout: expected }
+    expect run_command("cut a.job --sheets 1,3-6,8 -o numbered.job").exit_code == 0
+    expect read_file_bytes("c.job") == read_file_bytes("numbered.job")
+  })
+}
+
+test "an indivisible document stays whole, and its excepted sheets are pulled" with scenarios {
+  expected = """
+    Spoiled: 2 of 10 sheets
+    Reprint: 4 sheets, with 4 pages and 0 blank backs
+
+    Named
+      document  Ann > Vouchers  sheets 3-6
+
+    Sheets
+      original  reprint  first page  last page
+      3-6       1-4      V1          V4
+
+    Indivisible documents that are reprinted whole
+      Vouchers  sheets 3-6  replaces 2 good sheets too
+
+    Good sheets to pull
+      sheets 4-5  V2  V3
+
+    Fonts and forms
+      font  body  v1  6 bytes
+
+    Paper
+      tray 2  A5 perforated  4 sheets
+
+    """
+  with_vouchers(() => {
+    expect run_command("cut a.job --document Vouchers --except 4-5 -o b.job")
+      == CommandResult { stdout: expected }
+  })
+}
+
+test "excepting sheets is the same as not asking for them, indivisible or not" with scenarios {
+  (options, left) = each(
+    ("--sheets 2-4 --except 3-4", "2"),
+    ("--sheets 3-6 --except 4-5", "3,6"),
+    ("--sheets 3 --except 4,10", "3"),
+  )
+  with_vouchers(() => {
+    report = run_command("cut a.job --sheets {left} -o left.job").stdout
+    expect run_command("cut a.job {options} -o b.job") == CommandResult { stdout: report }
+    expect read_file_bytes("b.job") == read_file_bytes("left.job")
+
+    shown = run_command("show a.job --sheets {left}").stdout
+    expect run_command("show a.job {options}") == CommandResult { stdout: shown }
+  })
+}
+
+test "show with --except alone prints the rest of the job" with scenarios {
+  expected = """
+    document Ann
+      document Statement
+        sheet 1: tray 1, A4 white, long-edge
+          front: p1
+          back: p2
+    document Cy
+      sheet 10: tray 1, A4 white, long-edge
+        front: Reply, 1-2
+        back is blank
+
+    """
+  with_vouchers(() => {
+    expect run_command("show a.job --except 2-9") == CommandResult { stdout: expected }
+  })
+}
+
+test "an --except that's past the end or leaves nothing is refused, and nothing is written"
+    with scenarios {
+  none_left = "a.job: there are no sheets left after --except"
+  past_end = "a.job: there's no sheet 11, since the job has 10 sheets"
+  refused = [
+    ("--document Bo --except 7-9", none_left),
+    ("--sheets 4 --except 4", none_left),
+    ("--sheets 9-11 --except 11", past_end),
+    ("--sheets 1 --except 11", past_end),
+    ("--page V1 --except 1-11", past_end),
+    ("--except 9-12 --sheets 11", past_end),
+    ("--page V9 --except 1-11", `a.job: the page "V9" was not found`),
+    (
+      "--document Statement --except 1-2",
+      `a.job: the document "Statement" is ambiguous, with 2 matches: `
+        + "sheets 1-2 (Ann > Statement), sheets 7-8 (Bo > Statement)",
+    ),
+    (
+      "--sheets 1 --except 0",
+      "--except has to be sheet numbers from 1, such as 120-380,402 (see --help)",
+    ),
+  ]
+  with_vouchers(() => {
+    for (options, message) in refused {
+      expect run_command("cut a.job {options} -o d.job") == refusal(2, message)
+      expect run_command("show a.job {options}") == refusal(2, message)
+    }
+
+    expect run_command("show a.job --except 1-10") == refusal(2, none_left)
+    expect run_command("show a.job --except 11") == refusal(2, past_end)
+    expect run_command("cut a.job --except 1 -o d.job")
+      == refusal(2, "--sheets, --page, --document, --after or --before is needed (see --help)")
+    expect read_file_bytes("d.job") is none
+  })
+}
+
+test "a bad job exits with 1, even if no sheets would be left" with scenarios {
+  options = each("--sheets 1 --except 1", "--page a --except 1", "--sheets 1 --except 2")
+  with_vouchers(() => {
+    write_file("open.job", job_file.encode(records_of("load 1 A4; page a; end page; document d")))
+    expected = refusal(1, "open.job: at its end, a document hasn't ended")
+    expect run_command("cut open.job {options} -o b.job") == expected
+    expect run_command("show open.job {options}") == expected
+  })
+}
+
+test "without --except, a job that has no sheets can still be shown" with scenarios {
+  with_vouchers(() => {
+    write_file("empty.job", job_file.encode([]))
+    expect run_command("show empty.job") == CommandResult {}
+  })
+}
+
+test "the help of cut and show gives --except" with scenarios {
+  command = each("cut", "show")
+  with_vouchers(() => {
+    expect run_command("{command} --help").stdout.contains("\n  --except SHEETS  ")
+  })
+}

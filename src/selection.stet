@@ -16,6 +16,7 @@ pub data Request {
   before: List<AnyText> = [],     // a page on the first good sheet after that jam
   pages: List<AnyText> = [],      // the sheet with this page, such as "Ann > Statement > p1"
   documents: List<AnyText> = [],  // all of this document's sheets
+  excepted: List<Spans> = [],     // sheets to leave out, such as those that survived the jam
 }
   where after.size == before.size or after.size + before.size == 1,
     "for several jams, each --after needs a --before, and each --before an --after"
@@ -25,9 +26,11 @@ pub Request is cli.Cli {
   after as "--after NAME",
   before as "--before NAME",
   pages as "--page NAME",
-  documents as "--document NAME"
+  documents as "--document NAME",
+  excepted as "--except SHEETS"
 }
 
+// `--except` only takes sheets away, so a request that has nothing else is empty too.
 pub fn Request.is_empty(self) -> Bool { @sheets.is_empty() and not @has_names() }
 
 fn Request.has_names(self) -> Bool {
@@ -66,8 +69,14 @@ pub fn NameError.message(self) -> Text {
 
 fn described(place: Place) -> Text { "{place.sheets.with_noun()} ({place.full_name.text()})" }
 
-// `named` has what each name was found to mean, in the report's order.
-pub data Selection { spans: List<Span>, named: List<Named> = [] }
+pub data Selection {
+  // All that was asked for. The excepted sheets are still in it, since they have to exist too.
+  spans: List<Span>,
+  excepted: List<Span>,
+
+  // What each name was found to mean, in the report's order.
+  named: List<Named> = [],
+}
 
 pub fn Selection.of(file: JobFile, request: Request) -> Selection {
   // A request is refused just if a name doesn't mean exactly one place, or a jam has no sheets.
@@ -81,7 +90,11 @@ pub fn Selection.of(file: JobFile, request: Request) -> Selection {
   // A bad job is never blamed on a name.
   claim if outputs_of(file) is none { never fails NameError }
 
-  var selection = Selection { spans: Spans.joined(request.sheets).list }
+  var selection = Selection {
+    spans: Spans.joined(request.sheets).list,
+    excepted: Spans.joined(request.excepted).list,
+  }
+
   if not request.has_names() { return selection }
 
   pages = (request.after + request.before + request.pages).map(name => name.text())
