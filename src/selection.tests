@@ -3,6 +3,7 @@ import ./cut { Cut }
 import ./helpers { confusing_job }
 import ./job { Record }
 import ./job_file
+import ./layout { NoSheetsLeft, NoSuchSheet }
 import ./model {
   ModelPlace, model_documents, model_matches, model_names, model_pages, model_sheets,
 }
@@ -24,6 +25,40 @@ test "a cut by names is refused as the model says, or is the cut of the model's 
     by_names = Cut.of(file, Selection.of(file, request).spans)
     expect by_names.spoiled == spoiled
     expect by_names.records == Cut.of(file, Spans.of_marked(spoiled).list).records
+  }
+}
+
+test "a cut with exceptions is refused as the model says, or is the cut of the sheets that are left" (
+  seed: Int,
+) {
+  job = confusing_job(seed)
+  contents = job_file.encode(job)
+  file = job_file.open(contents)
+  var rng = random.stream(seed, 1)
+  for _ in 0..10 {
+    var request = random_request(edit rng, job)
+    asked = model_spoiled(job, request) else continue
+
+    // These may overlap, and may reach one sheet past the end.
+    var excepted = Set<Int>()
+    for _ in 0..rng.between(1, 3) {
+      last = rng.between(1, asked.size + 1)
+      first = rng.between(1, last)
+      request.excepted.push(Spans { list: [Span { first, last }] })
+      for sheet in first..=last { excepted.add(sheet) }
+    }
+
+    left = List.filled_by(asked.size, index => asked[index] and not excepted.has(index + 1))
+    selected = Selection.of(file, request)
+    if excepted.has(asked.size + 1) {
+      expect Cut.of(file, selected.spans, selected.excepted) fails NoSuchSheet { .. }
+    } else if not left.has(true) {
+      expect Cut.of(file, selected.spans, selected.excepted) fails NoSheetsLeft {}
+    } else {
+      cut = Cut.of(file, selected.spans, selected.excepted)
+      expect cut.spoiled == left
+      expect cut.records == Cut.of(file, Spans.of_marked(left).list).records
+    }
   }
 }
 

@@ -40,6 +40,17 @@ timeout 20 "$PROGRAM" cut long.job "$@" -o named.job > /dev/null
 "$PROGRAM" cut long.job --sheets "$(paste -sd, numbers)" -o numbered.job > /dev/null
 cmp named.job numbered.job
 
+# Leaving out nearly all of the job, in 8,000 runs, is the same as asking for the sheets between.
+kept=$(seq -s, 40 40 320000)
+runs=$(seq 40 40 320000 | awk '{ print $1 - 39 "-" $1 - 1 }' | paste -sd,)
+timeout 20 "$PROGRAM" cut long.job --sheets 1-320000 --except "$runs" -o excepted.job > actual
+"$PROGRAM" cut long.job --sheets "$kept" -o numbered.job > expected
+cmp expected actual
+cmp excepted.job numbered.job
+timeout 20 "$PROGRAM" show long.job --sheets 1-320000 --except "$runs" > actual
+"$PROGRAM" show long.job --sheets "$kept" > expected
+cmp expected actual
+
 # One sheet of a 100,000-page indivisible book, 100,000 documents deep, with a 20 MB font on every
 # page. This would take minutes if a page cost as much as its depth or its font's size.
 {
