@@ -52,6 +52,20 @@ pub fn Cut.of(file: JobFile, asked: [Span], excepted: [Span] = []) -> Cut {
     }
   }
 
+  // An excepted sheet never counts as spoiled, and nor does one that wasn't asked for.
+  claim if succeeds {
+    every index, is_spoiled in result.spoiled { is_spoiled == is_left(asked, excepted, index + 1) }
+  }
+
+  // Every other sheet that was asked for is reprinted.
+  claim if succeeds {
+    every sheet: Int {
+      if covers(asked, sheet) {
+        covers(excepted, sheet) or result.chosen.get(sheet - 1) == true
+      }
+    }
+  }
+
   // The indivisible documents that the report may name are the job's own.
   claim if succeeds and outputs_of(file) is some(original) { result.layout.describes(original) }
 
@@ -95,18 +109,31 @@ spec fn is_left(asked: [Span], excepted: [Span], sheet: Int) -> Bool {
 }
 
 // A reprint depends only on which sheets were spoiled, so names give the same one as numbers.
-pub proof fn same_sheets_give_same_reprint(file: JobFile, a: [Span], b: [Span]) {
-  require every sheet: Int { covers(a, sheet) == covers(b, sheet) }
+pub proof fn same_sheets_give_same_reprint(
+  file: JobFile,
+  a: [Span],
+  a_excepted: [Span],
+  b: [Span],
+  b_excepted: [Span],
+) {
+  require every sheet: Int {
+    is_left(a, a_excepted, sheet) == is_left(b, b_excepted, sheet)
+  }
 
-  claim if Cut.of(file, a) returns one and Cut.of(file, b) returns other {
+  claim if Cut.of(file, a, a_excepted) returns one and Cut.of(file, b, b_excepted) returns other {
     one.spoiled == other.spoiled
       and one.chosen == other.chosen
       and job_file.encode(one.records) == job_file.encode(other.records)
   }
 
-  if Cut.of(file, a) returns one and Cut.of(file, b) returns other {
+  if Cut.of(file, a, a_excepted) returns one and Cut.of(file, b, b_excepted) returns other {
     prove one.spoiled.size == other.spoiled.size
-    prove every index in 0..one.spoiled.size { one.spoiled[index] == covers(a, index + 1) }
-    prove every index in 0..one.spoiled.size { other.spoiled[index] == covers(b, index + 1) }
+    prove every index in 0..one.spoiled.size {
+      one.spoiled[index] == is_left(a, a_excepted, index + 1)
+    }
+
+    prove every index in 0..one.spoiled.size {
+      other.spoiled[index] == is_left(b, b_excepted, index + 1)
+    }
   }
 }

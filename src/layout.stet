@@ -5,7 +5,7 @@ import ./press { Output }
 import ./printout {
   depth, is_indivisible, is_lost, is_nested, is_open_indivisible, sheets_before, sheets_in,
 }
-import ./spans { Span }
+import ./spans { Span, covers }
 
 part proofs/layout
 
@@ -94,6 +94,18 @@ pub data NoSheetsLeft {}
 // Unmarks the excepted sheets. They have to be in the job, even if they weren't marked.
 pub fn Layout.leave_out(self, take marks: List<Bool>, excepted: [Span]) -> List<Bool> {
   require marks.size == @sheet_count
+
+  claim succeeds
+    == (excepted.is_empty()
+      or (every span in excepted { span.last <= @sheet_count } and any index in 0..@sheet_count {
+        (old marks)[index] and not covers(excepted, index + 1)
+      }))
+
+  claim if succeeds {
+    result.size == @sheet_count and every index in 0..result.size {
+      result[index] == ((old marks)[index] and not covers(excepted, index + 1))
+    }
+  }
 
   if excepted.is_empty() { return marks }
 

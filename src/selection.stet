@@ -87,6 +87,11 @@ pub fn Selection.of(file: JobFile, request: Request) -> Selection {
     every sheet: Int { covers(result.spans, sheet) == request.asks_for(job, sheet) }
   }
 
+  // Just the sheets that were given to `--except` are excepted.
+  claim if succeeds {
+    every sheet: Int { covers(result.excepted, sheet) == request.excepts(sheet) }
+  }
+
   // A bad job is never blamed on a name.
   claim if outputs_of(file) is none { never fails NameError }
 
@@ -184,6 +189,10 @@ spec fn Request.asks_for(self, job: [Output], sheet: Int) -> Bool {
 
 spec fn Request.numbers(self, sheet: Int) -> Bool {
   any given in @sheets { covers(given.list, sheet) }
+}
+
+spec fn Request.excepts(self, sheet: Int) -> Bool {
+  any given in @excepted { covers(given.list, sheet) }
 }
 
 spec fn Request.is_clear_jam(self, job: [Output], jam: Int) -> Bool {
