@@ -125,15 +125,4 @@ pub proof fn same_sheets_give_same_reprint(
       and one.chosen == other.chosen
       and job_file.encode(one.records) == job_file.encode(other.records)
   }
-
-  if Cut.of(file, a, a_excepted) returns one and Cut.of(file, b, b_excepted) returns other {
-    prove one.spoiled.size == other.spoiled.size
-    prove every index in 0..one.spoiled.size {
-      one.spoiled[index] == is_left(a, a_excepted, index + 1)
-    }
-
-    prove every index in 0..one.spoiled.size {
-      other.spoiled[index] == is_left(b, b_excepted, index + 1)
-    }
-  }
 }

@@ -99,6 +99,8 @@ fn matching(index: Index, around: [OpenDocument], own: Str) -> List<Int> {
   var found: List<Int> = [shortest], name = copy own
   for left_off, document in reverse around {
     invariant every at in found { 0 <= at < index.size and index.key_at(at).size <= name.size }
+
+    // What's found so far is just the forms of the full name that have been tried.
     invariant every at in 0..index.size {
       found.has(at) == any more in left_off..=around.size {
         index.key_at(at).bytes == shortened(begun, own.bytes, more)
