@@ -10,8 +10,8 @@ A jam has spoiled some sheets in the middle of a long print run. `recut` cuts a 
 
 | Command | What it does |
 |-|-|
-| `cut JOB WHICH… -o FILE` | Writes the reprint, and prints a report of its pages, resources and paper |
-| `show JOB [WHICH…]` | Prints what lands on each sheet, with the version of each font and form |
+| `cut JOB WHICH… [--except SHEETS] -o FILE` | Writes the reprint, and prints a report of its pages, resources and paper |
+| `show JOB [WHICH…] [--except SHEETS]` | Prints what lands on each sheet, with the version of each font and form |
 | `sample -o FILE [--customers N] [--seed N]` | Invents a bank's mailing, of about three sheets for each customer |
 | `build LISTING -o FILE` | Makes a job from a listing that you write |
 
@@ -23,6 +23,8 @@ These options say which sheets. They may be repeated and mixed, and they add up.
 | `--page NAME` | The one with that page, on either face |
 | `--document NAME` | All of that document's, including its inner documents' |
 | `--after NAME --before NAME` | Those strictly between the sheets with these two pages. A lone `--after` runs to the job's end, and a lone `--before` from its start. For several jams, the nth `--after` goes with the nth `--before` |
+
+`--except SHEETS` takes sheets away from all that those add up to. It's written like `--sheets`, may be repeated, and may come anywhere among the options. With `--except` alone, `show` prints the rest of the job, and `cut` is refused.
 
 Sheets are numbered from 1, in the order that they leave the press. A comma separates sheets, so write 4050 and not 4,050. The exit code is 1 for a bad job or listing, 2 for a bad request or a file that can't be read, and 3 if the output can't be written.
 
@@ -96,6 +98,15 @@ A full name is the names of the enclosing documents, outermost first, and then t
 
 A name is refused if it matches nothing, pages on several sheets or several documents. Here `Statement > p1` could be Ann's or Bo's, and the message lists up to five such matches. An `--after` or `--before` that leaves no sheets is refused too.
 
+## Sheets that survived a jam
+If some sheets from the middle of a jam are fine, leave them out by number. This reprints sheets 7, 9 and 10:
+
+    ./recut cut vouchers.job --after V4 --except 8 -o again.job
+
+An excepted sheet never counts as spoiled, though a row of "Named" still gives all of that name's sheets. Excepting a sheet that wasn't asked for changes nothing. An `--except` that leaves no sheets is refused, and so is a sheet past the job's end, even an excepted one.
+
+An indivisible document is still reprinted whole if any of its other sheets is spoiled. So `--document Vouchers --except 4-5` reprints all of sheets 3-6, and lists 4-5 under "Good sheets to pull". `show` never prints an excepted sheet.
+
 ## Jobs
 A job is a run of records, and a listing has a line for each. Indentation, blank lines and lines that start with `#` are ignored.
 
@@ -122,11 +133,11 @@ The binary file is `PJOB`, the byte 1, each `Record` of src/job.stet in Stet's b
 The proofs take the simulated press of src/press.stet as the meaning of a job, and the decoder of Stet's `bytes` as the meaning of a record. They cover every run that doesn't panic or run out of memory. The main claims are on `Cut.of` in src/cut.stet and `Selection.of` in src/selection.stet. src/printout.stet and src/names.stet define their words.
 
 Proved:
-- **The right sheets are chosen.** They're exactly the spoiled ones, and those that share an indivisible document of the job, at any depth, with a spoiled one. The spoiled ones are just those that any of the five options ask for, though reading the command line is only tested.
+- **The right sheets are chosen.** They're exactly the spoiled ones, and those that share an indivisible document of the job, at any depth, with a spoiled one. The spoiled ones are just those that any of the five options ask for and `--except` doesn't give. So an excepted sheet never counts as spoiled, and every other sheet that was asked for is reprinted. Reading the command line is only tested.
 - **A name is never guessed.** In a good job, names are refused just if one matches no place or more than one, or an `--after` or `--before` leaves no sheets.
 - **Names and numbers give the same reprint.** Any two cuts of the same spoiled sheets of a job give the same bytes.
 - **The reprint is the original's chosen sheets, and stands alone.** Given only the reprint, a fresh press puts out each of them once, in order, and no others. Each has the same tray, stock and sides, the same front and back or blank, and the same contents of every font and form. The documents around it have the same names and kinds, and none is split, merged with a neighbor or left empty.
-- **Once its names are accepted, a job is cut unless it's bad or lacks one of the sheets.** It's bad if its header or checksum is wrong, a record can't be read, or the press refuses it anywhere. That damage does change the checksum is only tested, by cutting a file short and flipping each bit.
+- **Once its names are accepted, a job is cut unless it's bad, it lacks a sheet that's asked for or excepted, or `--except` leaves none.** It's bad if its header or checksum is wrong, a record can't be read, or the press refuses it anywhere. That damage does change the checksum is only tested, by cutting a file short and flipping each bit.
 - **`cut` saves that reprint, and spares the job.** What it saves to `--out` reads back as the reprint of the file that it read, and it saves only if it finds, once the reprint is ready, that `--out` isn't that file. `build` spares its listing in the same way. Recognizing a link to the job, or a job that was moved to `--out` during the cut, is only tested. A link or a move that comes between that check and the end of the save isn't noticed.
 - **The report's runs are right.** They cover just the chosen sheets, each run of the reprint is a copy of the original's run beside it, and the labels are those of its first and last pages.
 - **So are its indivisible documents.** Each is one of the job's, with its true name, sheets and count of good sheets, and is reprinted whole. One that has both spoiled and good sheets is listed, or lies within one that is.
