@@ -133,18 +133,20 @@ The binary file is `PJOB`, the byte 1, each `Record` of src/job.stet in Stet's b
 The proofs take the simulated press of src/press.stet as the meaning of a job, and the decoder of Stet's `bytes` as the meaning of a record. They cover every run that doesn't panic or run out of memory. The main claims are on `Cut.of` in src/cut.stet and `Selection.of` in src/selection.stet. src/printout.stet and src/names.stet define their words.
 
 Proved:
-- **The right sheets are chosen.** They're exactly the spoiled ones, and those that share an indivisible document of the job, at any depth, with a spoiled one. The spoiled ones are just those that any of the five options ask for and `--except` doesn't give. So an excepted sheet never counts as spoiled, and every other sheet that was asked for is reprinted. Reading the command line is only tested.
-- **A name is never guessed.** In a good job, names are refused just if one matches no place or more than one, or an `--after` or `--before` leaves no sheets.
+- **`cut` reprints the right sheets.** A sheet counts as spoiled just if an option asks for it and `--except` doesn't give it. The reprint has every spoiled sheet, the rest of each indivisible document that has one, at any depth, and no others. So an excepted sheet is reprinted only as part of such a document.
+- **A name is never guessed.** Nothing is cut if a name matches no place or more than one, or if an `--after` or `--before` leaves no sheets.
 - **Names and numbers give the same reprint.** Any two cuts of the same spoiled sheets of a job give the same bytes.
-- **The reprint is the original's chosen sheets, and stands alone.** Given only the reprint, a fresh press puts out each of them once, in order, and no others. Each has the same tray, stock and sides, the same front and back or blank, and the same contents of every font and form. The documents around it have the same names and kinds, and none is split, merged with a neighbor or left empty.
-- **Once its names are accepted, a job is cut unless it's bad, it lacks a sheet that's asked for or excepted, or `--except` leaves none.** It's bad if its header or checksum is wrong, a record can't be read, or the press refuses it anywhere. That damage does change the checksum is only tested, by cutting a file short and flipping each bit.
-- **`cut` saves that reprint, and spares the job.** What it saves to `--out` reads back as the reprint of the file that it read, and it saves only if it finds, once the reprint is ready, that `--out` isn't that file. `build` spares its listing in the same way. Recognizing a link to the job, or a job that was moved to `--out` during the cut, is only tested. A link or a move that comes between that check and the end of the save isn't noticed.
-- **The report's runs are right.** They cover just the chosen sheets, each run of the reprint is a copy of the original's run beside it, and the labels are those of its first and last pages.
-- **So are its indivisible documents.** Each is one of the job's, with its true name, sheets and count of good sheets, and is reprinted whole. One that has both spoiled and good sheets is listed, or lies within one that is.
-- **So are its good sheets to pull.** Discarding the spoiled sheets, pulling those and adding the reprint leaves exactly one copy of every sheet. The runs are in order and as long as they can be, with the labels of their first and last pages.
-- **So are its paper count and reloads.** They're worked out from the sheets that the reprint prints. There's a count for each tray and stock, and a reload just where a tray's stock changes.
+- **The reprint matches the original, and stands alone.** Given only the reprint, a fresh press puts out each of those sheets once, in order, and no others. Each has the same tray, stock and sides, the same front and back or blank, and the same contents of every font and form. The documents around it have the same names and kinds, and none is split, merged with a neighbor or left empty.
+- **A bad job is never cut.** It's bad if its header or checksum is wrong, a record can't be read, or the press refuses it anywhere. That damage does change the checksum is only tested, by cutting a file short and flipping each bit.
+- **A reprint can be worked out for any good job,** unless a name is at fault as above, a sheet that's asked for or excepted is past the job's end, or `--except` leaves none. That the command goes on to save it, and refuses nothing else without cause, is only tested.
+- **What `cut` saves to `--out` is that reprint,** of the file that it read.
+- **`cut` and `build` save only if a last check finds that `--out` isn't their input.** Recognizing a link to the input, or an input that was moved to `--out` meanwhile, is only tested. The check misses a link or a move that comes after it. It also can't protect a job that's piped in, as in `cat a.job | recut cut /dev/stdin … -o a.job`, or the original job when you cut its reprint.
 
-The last four stop at the functions that work out the figures. Passing the cut to those, and putting their answers into words, are only tested.
+The report's figures are proved too, but only in the functions that work them out. Passing the cut to those, and putting their answers into words, are only tested.
+- **Sheets.** The runs cover just the reprinted sheets. Each run of the reprint is a copy of the original's run beside it, and the labels are those of its first and last pages.
+- **Indivisible documents.** Each is one of the job's, with its true name, sheets and count of good sheets, and is reprinted whole. One that has both spoiled and good sheets is listed, or lies within one that is.
+- **Good sheets to pull.** Discarding the spoiled sheets, pulling those and adding the reprint leaves exactly one copy of every sheet. The runs are in order and as long as they can be, with the labels of their first and last pages.
+- **Paper and reloads.** Each tray and stock's count is the number of the reprint's sheets that use it. There's a reload just where a tray's stock changes during the reprint.
 
 Only tested:
 - That the simulated press follows the rules under "Jobs". Whole cuts of random jobs are compared with a separate, slow model, and so is which jobs are refused when a record is lost or moved.
@@ -154,6 +156,6 @@ Only tested:
 - That a reprint is written whole or not at all, through kills, power cuts and disk failures.
 - That a page costs no more time for having a large font or form, even one that the job sends again.
 - That the file's format hasn't changed since the first version.
-- The command line, the messages and exit codes, `build`, `show` and `sample`.
+- Reading the command line, the messages and exit codes, `show`, `sample` and the rest of `build`.
 
 Checked on every cut, by a panic that no test has reached: each record takes at least a byte, the passes that count and gather the sheets agree on their number, each name was searched for, and documents begin and end in pairs.
